@@ -1,0 +1,20 @@
+import registry { Entry, Registry }
+
+// An entry whose value is its key in capitals.
+pub fn entry(key: Str, phase: Int = 0) -> Entry<Text> {
+  Entry { key, value: key.upper_ascii(), phase }
+}
+
+// Inserts the entries one at a time.
+pub fn registry_of(entries: [Entry<Text>]) -> Registry<Text> {
+  var built = Registry<Text>.new()
+  for each_entry in entries { built.insert(each_entry) }
+  built
+}
+
+pub fn order_of(entries: [Entry<Text>]) -> Text { registry_of(entries).order().join(" ") }
+
+pub fn refusal_of(entries: [Entry<Text>]) -> Text {
+  _ = registry_of(entries) catch refusal { return "{refusal}" }
+  "accepted"
+}
