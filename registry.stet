@@ -8,10 +8,15 @@ import ./src/layout { Layout, settle }
 import ./src/refusals
 import ./src/requests { Request }
 
+pub type Wish = requests.Wish
+pub type Side = requests.Side
+pub type EntryWish = requests.EntryWish
 pub type Refusal = refusals.Refusal
+pub type Link = refusals.Link
+pub type Reason = refusals.Reason
 
 // A lower phase comes first.
-pub data Entry<Value: Owned> { key: Text, value: Value, phase: Int = 0 }
+pub data Entry<Value: Owned> { key: Text, value: Value, phase: Int = 0, wishes: List<Wish> = [] }
 
 pub type Registry<Value: Owned> {
   values: Map<Text, Value>,
@@ -26,9 +31,9 @@ pub fn Registry.new() -> Registry<Value> {
 
 // Adds an entry and settles the order again. If it's refused, nothing changes.
 pub fn Registry.insert(edit self, take entry: Entry<Value>) fails Refusal {
-  Entry { key, value, phase } = take entry
+  Entry { key, value, phase, wishes } = take entry
   if @values.has(key) { fail :duplicate_key(key) }
-  all = (@requests + [Request { key, phase }]).sorted_by(request => request.key[..])
+  all = (@requests + [Request { key, phase, wishes }]).sorted_by(request => request.key[..])
   @layout = settle(all)
   @requests = all
   @values[key] = value

@@ -1,11 +1,33 @@
 // Why an insertion was refused, as data and in words.
+import ./requests { EntryWish }
 
-pub type Refusal = duplicate_key(Text)
+pub type Refusal =
+  | duplicate_key(Text)
+  // Each link's `later` is the next one's `earlier`, and the last link leads back to the first.
+  | firm_loop(List<Link>)
+
+// One step of a loop: an entry that has to come before another, and why.
+pub data Link { earlier: Text, later: Text, reason: Reason }
+
+// The phases are those of the earlier entry and of the later one.
+pub type Reason = wish(EntryWish) | phases(Int, Int)
 
 Refusal is Shown {
   fn text(self) -> Text {
     match self {
       :duplicate_key(key) => "\"{key}\" is already registered"
+      :firm_loop(links) => "firm wishes form a loop: {links.map(link => "{link}").join(", ")}"
     }
+  }
+}
+
+Link is Shown {
+  fn text(self) -> Text {
+    why = match @reason {
+      :wish(wish) => "{wish}"
+      :phases(earlier, later) => "phase {earlier} comes before phase {later}"
+    }
+
+    "{@earlier} -> {@later} ({why})"
   }
 }

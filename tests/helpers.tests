@@ -1,8 +1,8 @@
-import registry { Entry, Registry }
+import registry { Entry, Registry, Wish }
 
 // An entry whose value is its key in capitals.
-pub fn entry(key: Str, phase: Int = 0) -> Entry<Text> {
-  Entry { key, value: key.upper_ascii(), phase }
+pub fn entry(key: Str, wishes: [Wish] = [], phase: Int = 0) -> Entry<Text> {
+  Entry { key, value: key.upper_ascii(), phase, wishes }
 }
 
 // Inserts the entries one at a time.

@@ -1,0 +1,53 @@
+// Orders numbered nodes by edges that say which has to come first. It knows nothing of keys, phases
+// or wishes.
+import graph
+
+pub data Edge { earlier: Size, later: Size }
+
+// Returns each node's position in the order that respects every edge, and otherwise always takes
+// the lowest node that's free to go next. The edges must have no loop.
+pub fn ranks(node_count: Size, edges: [Edge]) -> List<Size> {
+  var followers = List.filled(node_count, List<Size>())
+  var blocker_counts = List.filled(node_count, 0)
+  for edge in edges {
+    followers[edge.earlier].push(edge.later)
+    blocker_counts[edge.later] += 1
+  }
+
+  var free = Heap<Size>()
+  for node in 0..node_count {
+    if blocker_counts[node] == 0 { free.push(node, is_lower) }
+  }
+
+  var placed = List<Size?>.filled(node_count, none)
+  for rank in 0..node_count {
+    node = free.pop(is_lower) else panic("the edges have no loop")
+    placed[node] = rank
+    for follower in followers[node] {
+      blocker_counts[follower] -= 1
+      if blocker_counts[follower] == 0 { free.push(follower, is_lower) }
+    }
+  }
+
+  placed.map(rank => rank else panic("every node was placed"))
+}
+
+fn is_lower(a: Size, b: Size) -> Bool { a < b }
+
+// Finds the first edge that's on a loop, and returns a shortest loop that starts with it, as
+// indexes into `edges`.
+pub fn find_loop(node_count: Size, edges: [Edge]) -> List<Int>? {
+  network = network_of(node_count, edges)
+  groups = network.graph.strongly_connected_components().labels
+  first = try edges.find_where(edge => groups[edge.earlier] == groups[edge.later])
+  costs = List.filled(edges.size, u32(1))
+  way_back = network.shortest_path(edges[first].later, edges[first].earlier, costs)
+    else panic("the nodes of a group all reach each other")
+  [first] + way_back.edges.map(index => Int(index))
+}
+
+fn network_of(node_count: Size, edges: [Edge]) -> graph.Network {
+  pairs = edges.map(edge => (Int(edge.earlier), Int(edge.later)))
+  graph.Network.from_edges(node_count, pairs)
+    else panic("at most 2^30 nodes and edges, all in range")
+}
