@@ -10,6 +10,7 @@ import ./src/requests { Request }
 
 pub type Wish = requests.Wish
 pub type Side = requests.Side
+pub type Strength = requests.Strength
 pub type EntryWish = requests.EntryWish
 pub type Refusal = refusals.Refusal
 pub type Link = refusals.Link
@@ -26,7 +27,7 @@ pub type Registry<Value: Owned> {
 }
 
 pub fn Registry.new() -> Registry<Value> {
-  Registry { values: Map(), requests: [], layout: Layout { order: [], positions: Map() } }
+  Registry { values: Map(), requests: [], layout: Layout.empty() }
 }
 
 // Adds an entry and settles the order again. If it's refused, nothing changes.
@@ -43,10 +44,16 @@ pub fn Registry.insert(edit self, take entry: Entry<Value>) fails Refusal {
 pub fn Registry.get(self, key: Str) -> edit Value? { @values.get(key) }
 
 // Returns where the entry with this key is in `order`.
-pub fn Registry.position(self, key: Str) -> Size? { @layout.positions.get(key) }
+pub fn Registry.position(self, key: Str) -> Size? { @layout.position(key) }
 
 // Returns the keys of the present entries, in their settled order.
 pub fn Registry.order(self) -> [Text] { @layout.order }
+
+// Returns the soft wishes that the order breaks, by their owners' keys and then as they were
+// listed.
+// That's also their priority: a soft wish only gives way to phases, firm wishes and earlier soft
+// ones.
+pub fn Registry.dropped_wishes(self) -> [EntryWish] { @layout.dropped }
 
 // Visits the present entries in their settled order, as in `for (key, value) in menu.iter()`.
 pub fn Registry.iter(self) -> Iter<Value> { Iter { keys: @layout.order, values: @values } }

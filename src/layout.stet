@@ -1,33 +1,54 @@
 // Works out the order from the requests alone.
 import ./precedence { Edge }
 import ./refusals { Link, Refusal }
-import ./requests { EntryWish, Request, Wish }
+import ./requests { EntryWish, Request, Strength, Wish }
 import ./slots { Slots }
 
-pub data Layout { order: List<Text>, positions: Map<Text, Size> }
+pub type Layout {
+  pub readonly order: List<Text>,
+  pub readonly dropped: List<EntryWish>,
+  slots: Slots,
+  slot_positions: List<Size>,
+}
+
+pub fn Layout.empty() -> Layout {
+  Layout { order: [], dropped: [], slots: Slots { all: [], by_key: Map() }, slot_positions: [] }
+}
+
+pub fn Layout.position(self, key: Str) -> Size? { @slot_positions[try @slots.by_key.get(key)] }
 
 // A wish that isn't dormant, and the slots that it puts in order.
 data Constraint { owner: Str, wish: read Wish, edge: Edge }
 
+fn Constraint.entry_wish(self) -> EntryWish { EntryWish { owner: @owner, wish: @wish } }
+
 // Ties are settled by the order of the requests, so the caller keeps them sorted by key.
 pub fn settle(requests: [Request]) -> Layout fails Refusal {
   slots = Slots.of(requests)
-  firm = constraints(slots, requests)
+  firm = constraints(slots, requests, :firm)
   if find_loop(slots, firm) is some(links) { fail :firm_loop(links) }
 
-  order = arrange(slots, edges_of(firm)).map(slot => slots.all[slot].holder)
-  var positions = Map<Text, Size>()
-  for position, key in order { positions[key] = position }
-  Layout { order, positions }
+  soft = constraints(slots, requests, :soft)
+  order = arrange(slots, edges_of(firm), edges_of(soft))
+  var slot_positions = List<Size>.filled(order.size, 0)
+  for position, slot in order { slot_positions[slot] = position }
+
+  broken = soft.filter(each => slot_positions[each.edge.earlier] >= slot_positions[each.edge.later])
+  Layout {
+    order: order.map(slot => slots.all[slot].holder),
+    dropped: broken.map(each => each.entry_wish()),
+    slots,
+    slot_positions,
+  }
 }
 
-fn constraints(slots: Slots, requests: [Request]) -> List<Constraint> {
+fn constraints(slots: Slots, requests: [Request], strength: Strength) -> List<Constraint> {
   from requests
 
   var found = List<Constraint>()
   for request in requests {
     for wish in request.wishes {
-      if slots.edge_for(request.key, wish) is some(edge) {
+      if wish.strength == strength and slots.edge_for(request.key, wish) is some(edge) {
         found.push(Constraint { owner: request.key, wish, edge })
       }
     }
@@ -38,10 +59,16 @@ fn constraints(slots: Slots, requests: [Request]) -> List<Constraint> {
 
 fn edges_of(constraints: [Constraint]) -> List<Edge> { constraints.map(each => each.edge) }
 
-// Returns the slots in their final order. No edge may go against the phases.
-fn arrange(slots: Slots, edges: [Edge]) -> List<Size> {
-  // An edge between phases holds already, and would only hold its later slot back within its phase.
-  ranks = precedence.ranks(slots.all.size, edges.filter(edge => slots.is_within_phase(edge)))
+// Returns the slots in their final order. No firm edge may go against the phases.
+fn arrange(slots: Slots, firm: [Edge], soft: [Edge]) -> List<Size> {
+  // The phases alone decide an edge between two of them, so it mustn't sway the order within one.
+  kept = precedence.with_compatible(
+    slots.all.size,
+    firm.filter(edge => slots.is_within_phase(edge)),
+    soft.filter(edge => slots.is_within_phase(edge)),
+  )
+
+  ranks = precedence.ranks(slots.all.size, kept)
   var order = List<Size>.filled_by(slots.all.size, slot => slot)
   order.sort_by(slot => (slots.all[slot].phase, ranks[slot]))
   order
@@ -65,7 +92,7 @@ fn wish_link(slots: Slots, constraint: Constraint) -> Link {
   Link {
     earlier: slots.all[constraint.edge.earlier].holder,
     later: slots.all[constraint.edge.later].holder,
-    reason: :wish(EntryWish { owner: constraint.owner, wish: constraint.wish }),
+    reason: :wish(constraint.entry_wish()),
   }
 }
 

@@ -1,6 +1,7 @@
 // Orders numbered nodes by edges that say which has to come first. It knows nothing of keys, phases
 // or wishes.
 import graph
+import ./reachability { Reachability }
 
 pub data Edge { earlier: Size, later: Size }
 
@@ -44,6 +45,29 @@ pub fn find_loop(node_count: Size, edges: [Edge]) -> List<Int>? {
   way_back = network.shortest_path(edges[first].later, edges[first].earlier, costs)
     else panic("the nodes of a group all reach each other")
   [first] + way_back.edges.map(index => Int(index))
+}
+
+// Returns the firm edges, followed by each soft edge in turn that makes no loop with those that
+// were kept before it.
+pub fn with_compatible(node_count: Size, firm: [Edge], soft: [Edge]) -> List<Edge> {
+  // A loop never leaves its strongly connected group, so only the edges within one need a search.
+  groups = network_of(node_count, firm + soft).graph.strongly_connected_components().labels
+  var contested = Reachability(node_count)
+  for edge in firm {
+    if groups[edge.earlier] == groups[edge.later] { contested.add(edge.earlier, edge.later) }
+  }
+
+  var kept = copy firm
+  for edge in soft {
+    if groups[edge.earlier] == groups[edge.later] {
+      if contested.has_path(edge.later, edge.earlier) { continue }
+      contested.add(edge.earlier, edge.later)
+    }
+
+    kept.push(edge)
+  }
+
+  kept
 }
 
 fn network_of(node_count: Size, edges: [Edge]) -> graph.Network {

@@ -2,18 +2,29 @@
 
 pub type Side = before | after
 
-// A wish to come anywhere on one side of the target, and not necessarily next to it.
-pub data Wish { side: Side, target: Text }
+// A firm wish that can't hold has its insertion refused, while a soft one is dropped.
+pub type Strength = firm | soft
 
-pub fn Wish.before(target: Str) -> Wish { Wish { side: :before, target } }
-pub fn Wish.after(target: Str) -> Wish { Wish { side: :after, target } }
+// A wish to come anywhere on one side of the target, and not necessarily next to it.
+pub data Wish { strength: Strength, side: Side, target: Text }
+
+pub fn Wish.before(target: Str) -> Wish { Wish { strength: :firm, side: :before, target } }
+pub fn Wish.after(target: Str) -> Wish { Wish { strength: :firm, side: :after, target } }
+
+// Returns the same wish as a soft one, as in `Wish.before("quit").if_possible()`.
+pub fn Wish.if_possible(self) -> Wish { Wish { ..self, strength: :soft } }
 
 // A wish, with the key of the entry that made it.
 pub data EntryWish { owner: Text, wish: Wish }
 
 EntryWish is Shown {
   fn text(self) -> Text {
-    "\"{@owner}\" must come {@wish.side.name} \"{@wish.target}\""
+    verb = match @wish.strength {
+      :firm => "must"
+      :soft => "would like to"
+    }
+
+    "\"{@owner}\" {verb} come {@wish.side.name} \"{@wish.target}\""
   }
 }
 

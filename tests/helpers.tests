@@ -18,3 +18,7 @@ pub fn refusal_of(entries: [Entry<Text>]) -> Text {
   _ = registry_of(entries) catch refusal { return "{refusal}" }
   "accepted"
 }
+
+pub fn dropped_of(entries: [Entry<Text>]) -> List<Text> {
+  registry_of(entries).dropped_wishes().map(wish => "{wish}")
+}
