@@ -8,6 +8,9 @@ import ./src/layout { Layout, settle }
 import ./src/refusals
 import ./src/requests { Request }
 
+pub type Rivals = refusals.Rivals
+
+pub type Place = requests.Place
 pub type Wish = requests.Wish
 pub type Side = requests.Side
 pub type Strength = requests.Strength
@@ -16,8 +19,14 @@ pub type Refusal = refusals.Refusal
 pub type Link = refusals.Link
 pub type Reason = refusals.Reason
 
-// A lower phase comes first.
-pub data Entry<Value: Owned> { key: Text, value: Value, phase: Int = 0, wishes: List<Wish> = [] }
+// With `place: :instead_of(key)`, an entry takes over that key's phase, its wishes and the wishes
+// aimed at it, and adds any of its own. Until that key is present, the replacement isn't either.
+pub data Entry<Value: Owned> {
+  key: Text,
+  value: Value,
+  place: Place = :phase(0),
+  wishes: List<Wish> = [],
+}
 
 pub type Registry<Value: Owned> {
   values: Map<Text, Value>,
@@ -32,18 +41,26 @@ pub fn Registry.new() -> Registry<Value> {
 
 // Adds an entry and settles the order again. If it's refused, nothing changes.
 pub fn Registry.insert(edit self, take entry: Entry<Value>) fails Refusal {
-  Entry { key, value, phase, wishes } = take entry
+  Entry { key, value, place, wishes } = take entry
   if @values.has(key) { fail :duplicate_key(key) }
-  all = (@requests + [Request { key, phase, wishes }]).sorted_by(request => request.key[..])
+  all = (@requests + [Request { key, place, wishes }]).sorted_by(request => request.key[..])
   @layout = settle(all)
   @requests = all
   @values[key] = value
 }
 
-// Returns the value of the entry with this key, which may be edited in place.
-pub fn Registry.get(self, key: Str) -> edit Value? { @values.get(key) }
+// Returns the key of the present entry that answers to this one: the same key, or its last
+// replacement's.
+pub fn Registry.resolve(self, key: Str) -> Str? {
+  from self
 
-// Returns where the entry with this key is in `order`.
+  @layout.holder(key)
+}
+
+// Returns the value of the entry that answers to this key, which may be edited in place.
+pub fn Registry.get(self, key: Str) -> edit Value? { @values[try @resolve(key)] }
+
+// Returns where the entry that answers to this key is in `order`.
 pub fn Registry.position(self, key: Str) -> Size? { @layout.position(key) }
 
 // Returns the keys of the present entries, in their settled order.
@@ -54,6 +71,11 @@ pub fn Registry.order(self) -> [Text] { @layout.order }
 // That's also their priority: a soft wish only gives way to phases, firm wishes and earlier soft
 // ones.
 pub fn Registry.dropped_wishes(self) -> [EntryWish] { @layout.dropped }
+
+// Returns the keys of the replacements whose targets aren't present yet, in sorted order.
+pub fn Registry.waiting_replacements(self) -> List<Text> {
+  @requests.map(request => request.key).filter(key => @position(key) is none)
+}
 
 // Visits the present entries in their settled order, as in `for (key, value) in menu.iter()`.
 pub fn Registry.iter(self) -> Iter<Value> { Iter { keys: @layout.order, values: @values } }

@@ -12,7 +12,13 @@ pub type Layout {
 }
 
 pub fn Layout.empty() -> Layout {
-  Layout { order: [], dropped: [], slots: Slots { all: [], by_key: Map() }, slot_positions: [] }
+  Layout { order: [], dropped: [], slots: Slots {}, slot_positions: [] }
+}
+
+pub fn Layout.holder(self, key: Str) -> Str? {
+  from self
+
+  @order[try @position(key)]
 }
 
 pub fn Layout.position(self, key: Str) -> Size? { @slot_positions[try @slots.by_key.get(key)] }

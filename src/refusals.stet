@@ -5,6 +5,12 @@ pub type Refusal =
   | duplicate_key(Text)
   // Each link's `later` is the next one's `earlier`, and the last link leads back to the first.
   | firm_loop(List<Link>)
+  | rival_replacements(Rivals)
+  // Each key is replaced by the next, and the last by the first.
+  | replacement_loop(List<Text>)
+
+// Two entries that replace the same target, in the order of their keys.
+pub data Rivals { target: Text, first: Text, second: Text }
 
 // One step of a loop: an entry that has to come before another, and why.
 pub data Link { earlier: Text, later: Text, reason: Reason }
@@ -17,6 +23,12 @@ Refusal is Shown {
     match self {
       :duplicate_key(key) => "\"{key}\" is already registered"
       :firm_loop(links) => "firm wishes form a loop: {links.map(link => "{link}").join(", ")}"
+      :rival_replacements(Rivals { target, first, second }) =>
+        "\"{first}\" and \"{second}\" both replace \"{target}\""
+      :replacement_loop(keys) => {
+        round_trip = (keys + keys.first_items(1)).map(key => "\"{key}\"")
+        "replacements form a loop: {round_trip.join(" replaced by ")}"
+      }
     }
   }
 }

@@ -28,5 +28,9 @@ EntryWish is Shown {
   }
 }
 
+// An entry either has a place of its own, in a phase, or takes over the place of another entry. A
+// lower phase comes first.
+pub type Place = phase(Int) | instead_of(Text)
+
 // An entry without its value, which has no say in the order.
-pub data Request { key: Text, phase: Int, wishes: List<Wish> }
+pub data Request { key: Text, place: Place, wishes: List<Wish> }

@@ -2,7 +2,11 @@ import registry { Entry, Registry, Wish }
 
 // An entry whose value is its key in capitals.
 pub fn entry(key: Str, wishes: [Wish] = [], phase: Int = 0) -> Entry<Text> {
-  Entry { key, value: key.upper_ascii(), phase, wishes }
+  Entry { key, value: key.upper_ascii(), place: :phase(phase), wishes }
+}
+
+pub fn replacement(key: Str, target: Str, wishes: [Wish] = []) -> Entry<Text> {
+  Entry { ..entry(key, wishes), place: :instead_of(target) }
 }
 
 // Inserts the entries one at a time.
