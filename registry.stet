@@ -8,8 +8,6 @@ import ./src/layout { Layout, settle }
 import ./src/refusals
 import ./src/requests { Request }
 
-pub type Rivals = refusals.Rivals
-
 pub type Place = requests.Place
 pub type Wish = requests.Wish
 pub type Side = requests.Side
@@ -18,6 +16,7 @@ pub type EntryWish = requests.EntryWish
 pub type Refusal = refusals.Refusal
 pub type Link = refusals.Link
 pub type Reason = refusals.Reason
+pub type Rivals = refusals.Rivals
 
 // With `place: :instead_of(key)`, an entry takes over that key's phase, its wishes and the wishes
 // aimed at it, and adds any of its own. Until that key is present, the replacement isn't either.
@@ -27,6 +26,8 @@ pub data Entry<Value: Owned> {
   place: Place = :phase(0),
   wishes: List<Wish> = [],
 }
+
+fn Entry.request(self) -> Request { Request { key: @key, place: @place, wishes: @wishes } }
 
 pub type Registry<Value: Owned> {
   values: Map<Text, Value>,
@@ -39,14 +40,26 @@ pub fn Registry.new() -> Registry<Value> {
   Registry { values: Map(), requests: [], layout: Layout.empty() }
 }
 
-// Adds an entry and settles the order again. If it's refused, nothing changes.
-pub fn Registry.insert(edit self, take entry: Entry<Value>) fails Refusal {
-  Entry { key, value, place, wishes } = take entry
-  if @values.has(key) { fail :duplicate_key(key) }
-  all = (@requests + [Request { key, place, wishes }]).sorted_by(request => request.key[..])
+// Adds an entry. If it's refused, nothing changes. Each call settles the whole order again, so use
+// `insert_all` for thousands of entries.
+pub fn Registry.insert(edit self, take entry: Entry<Value>) fails Refusal { @insert_all([entry]) }
+
+// Adds all of the entries, or none of them if they conflict with each other or with the registry.
+pub fn Registry.insert_all(edit self, take entries: List<Entry<Value>>) fails Refusal {
+  all = merge(@requests, entries.map(entry => entry.request()))
   @layout = settle(all)
   @requests = all
-  @values[key] = value
+  for entry in take entries { @values[entry.key] = take entry.value }
+}
+
+fn merge(registered: [Request], arrivals: [Request]) -> List<Request> fails Refusal {
+  var all = registered + arrivals
+  all.sort_with((a, b) => a.key < b.key)
+  for at in 1..all.size {
+    if all[at - 1].key == all[at].key { fail :duplicate_key(all[at].key) }
+  }
+
+  all
 }
 
 // Returns the key of the present entry that answers to this one: the same key, or its last
@@ -67,9 +80,8 @@ pub fn Registry.position(self, key: Str) -> Size? { @layout.position(key) }
 pub fn Registry.order(self) -> [Text] { @layout.order }
 
 // Returns the soft wishes that the order breaks, by their owners' keys and then as they were
-// listed.
-// That's also their priority: a soft wish only gives way to phases, firm wishes and earlier soft
-// ones.
+// listed. That's also their priority: a soft wish only gives way to phases, firm wishes and earlier
+// soft ones.
 pub fn Registry.dropped_wishes(self) -> [EntryWish] { @layout.dropped }
 
 // Returns the keys of the replacements whose targets aren't present yet, in sorted order.

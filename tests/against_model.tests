@@ -101,7 +101,9 @@ test "entries that are accepted in one order are accepted in any, with the same 
   first = registry_of(accepted)
   for _ in 0..10 {
     rng.shuffle(edit accepted)
-    again = registry_of(accepted)
+    batch_start = rng.below(accepted.size + 1)
+    var again = registry_of(accepted[..batch_start])
+    again.insert_all(accepted[batch_start..])
     expect again.order() == first.order() and again.dropped_wishes() == first.dropped_wishes()
   }
 }
