@@ -31,21 +31,38 @@ fn Entry.request(self) -> Request { Request { key: @key, place: @place, wishes: 
 
 pub type Registry<Value: Owned> {
   values: Map<Text, Value>,
-  // Sorted by key, which leaves no trace of the order of arrival.
   requests: List<Request>,
   layout: Layout,
 }
+  // The requests keep no trace of the order of arrival, and the layout comes from them alone.
+  claim @requests.strictly_sorted(has_lower_key)
+  claim identical(@layout, settle(@requests))
 
 pub fn Registry.new() -> Registry<Value> {
-  Registry { values: Map(), requests: [], layout: Layout.empty() }
+  claim result.requests.is_empty()
+
+  empty = settle([]) catch _ { panic("it takes an entry to make a conflict") }
+  Registry { values: Map(), requests: [], layout: empty }
 }
 
 // Adds an entry. If it's refused, nothing changes. Each call settles the whole order again, so use
 // `insert_all` for thousands of entries.
-pub fn Registry.insert(edit self, take entry: Entry<Value>) fails Refusal { @insert_all([entry]) }
+pub fn Registry.insert(edit self, take entry: Entry<Value>) fails Refusal {
+  claim if fails { identical(self, old self) }
+  claim if succeeds {
+    is_permutation(@requests, old @requests + [(old entry).request()])
+  }
+
+  @insert_all([entry])
+}
 
 // Adds all of the entries, or none of them if they conflict with each other or with the registry.
 pub fn Registry.insert_all(edit self, take entries: List<Entry<Value>>) fails Refusal {
+  claim if fails { identical(self, old self) }
+  claim if succeeds {
+    is_permutation(@requests, old @requests + (old entries).map(entry => entry.request()))
+  }
+
   all = merge(@requests, entries.map(entry => entry.request()))
   @layout = settle(all)
   @requests = all
@@ -53,14 +70,19 @@ pub fn Registry.insert_all(edit self, take entries: List<Entry<Value>>) fails Re
 }
 
 fn merge(registered: [Request], arrivals: [Request]) -> List<Request> fails Refusal {
+  claim if succeeds { result.strictly_sorted(has_lower_key) }
+  claim if succeeds { is_permutation(result, registered + arrivals) }
+
   var all = registered + arrivals
-  all.sort_with((a, b) => a.key < b.key)
+  all.sort_with(has_lower_key)
   for at in 1..all.size {
     if all[at - 1].key == all[at].key { fail :duplicate_key(all[at].key) }
   }
 
   all
 }
+
+fn has_lower_key(a: Request, b: Request) -> Bool { a.key < b.key }
 
 // Returns the key of the present entry that answers to this one: the same key, or its last
 // replacement's.
@@ -100,4 +122,12 @@ pub Iter<Value> is Iterator {
     @keys = @keys[1..]
     (key, @values[key])
   }
+}
+
+// Two registries with the same entries agree, however those arrived and whatever their values are.
+pub proof fn arrival_order_is_ignored(a: Registry<Int>, b: Registry<Int>) {
+  require is_permutation(a.requests, b.requests)
+  claim a.order() == b.order() and a.dropped_wishes() == b.dropped_wishes()
+
+  permutation_sorted(a.requests, b.requests, has_lower_key)
 }

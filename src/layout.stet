@@ -11,10 +11,6 @@ pub type Layout {
   slot_positions: List<Size>,
 }
 
-pub fn Layout.empty() -> Layout {
-  Layout { order: [], dropped: [], slots: Slots {}, slot_positions: [] }
-}
-
 pub fn Layout.holder(self, key: Str) -> Str? {
   from self
 
