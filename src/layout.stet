@@ -10,6 +10,7 @@ pub type Layout {
   slots: Slots,
   slot_positions: List<Size>,
 }
+  claim @slot_positions.size == @slots.all.size
 
 pub fn Layout.holder(self, key: Str) -> Str? {
   from self
@@ -19,6 +20,17 @@ pub fn Layout.holder(self, key: Str) -> Str? {
 
 pub fn Layout.position(self, key: Str) -> Size? { @slot_positions[try @slots.by_key.get(key)] }
 
+// Whether a wish holds, or asks nothing: an end is absent, or the two ends share one place.
+pub spec fn Layout.respects(self, owner: Text, wish: Wish) -> Bool {
+  own = @position(owner) else return true
+  other = @position(wish.target) else return true
+  if own == other { return owner != wish.target }
+  match wish.side {
+    :before => own < other
+    :after => own > other
+  }
+}
+
 // A wish that isn't dormant, and the slots that it puts in order.
 data Constraint { owner: Str, wish: read Wish, edge: Edge }
 
@@ -26,19 +38,46 @@ fn Constraint.entry_wish(self) -> EntryWish { EntryWish { owner: @owner, wish: @
 
 // Ties are settled by the order of the requests, so the caller keeps them sorted by key.
 pub fn settle(requests: [Request]) -> Layout fails Refusal {
+  // Every firm wish holds.
+  claim if succeeds {
+    every request in requests {
+      every wish in request.wishes {
+        if wish.strength is :firm { result.respects(request.key, wish) }
+      }
+    }
+  }
+
+  // A wish is listed as dropped if the order breaks it, and only then.
+  claim if succeeds {
+    every request in requests {
+      every wish in request.wishes {
+        result.respects(request.key, wish)
+          or any listed in result.dropped { listed.owner == request.key and listed.wish == wish }
+      }
+    }
+  }
+
+  claim if succeeds {
+    every listed in result.dropped { not result.respects(listed.owner, listed.wish) }
+  }
+
   slots = Slots.of(requests)
   firm = constraints(slots, requests, :firm)
   if find_loop(slots, firm) is some(links) { fail :firm_loop(links) }
 
   soft = constraints(slots, requests, :soft)
   order = arrange(slots, edges_of(firm), edges_of(soft))
-  var slot_positions = List<Size>.filled(order.size, 0)
-  for position, slot in order { slot_positions[slot] = position }
+  slot_positions = positions_in(order)
+  prove every slot in 0..order.size { order.get(slot_positions[slot]) == slot }
+  prove every each in firm { each.edge.holds_in(slot_positions) } by {
+    prove edges_of(firm).has(each.edge)
+    prove order[slot_positions[each.edge.earlier]] == each.edge.earlier
+    prove order[slot_positions[each.edge.later]] == each.edge.later
+  }
 
-  broken = soft.filter(each => slot_positions[each.edge.earlier] >= slot_positions[each.edge.later])
   Layout {
     order: order.map(slot => slots.all[slot].holder),
-    dropped: broken.map(each => each.entry_wish()),
+    dropped: broken_wishes(soft, slot_positions),
     slots,
     slot_positions,
   }
@@ -46,6 +85,13 @@ pub fn settle(requests: [Request]) -> Layout fails Refusal {
 
 fn constraints(slots: Slots, requests: [Request], strength: Strength) -> List<Constraint> {
   from requests
+  claim every request in requests {
+    every wish in request.wishes {
+      if wish.strength == strength { is_covered(slots, request.key, wish, result) }
+    }
+  }
+
+  claim every each in result { slots.edge_for(each.owner, each.wish) == each.edge }
 
   var found = List<Constraint>()
   for request in requests {
@@ -59,10 +105,49 @@ fn constraints(slots: Slots, requests: [Request], strength: Strength) -> List<Co
   found
 }
 
+spec fn is_covered(slots: Slots, owner: Text, wish: Wish, found: [Constraint]) -> Bool {
+  slots.edge_for(owner, wish) is none
+    or any each in found { each.owner == owner and each.wish == wish }
+}
+
+fn broken_wishes(constraints: [Constraint], positions: [Size]) -> List<EntryWish> {
+  claim every each in constraints {
+    each.edge.holds_in(positions)
+      or any listed in result { listed.owner == each.owner and listed.wish == each.wish }
+  }
+
+  claim every listed in result {
+    any each in constraints {
+      listed.owner == each.owner and listed.wish == each.wish and not each.edge.holds_in(positions)
+    }
+  }
+
+  constraints
+    .filter(each => positions[each.edge.earlier] >= positions[each.edge.later])
+    .map(each => each.entry_wish())
+}
+
 fn edges_of(constraints: [Constraint]) -> List<Edge> { constraints.map(each => each.edge) }
 
 // Returns the slots in their final order. No firm edge may go against the phases.
 fn arrange(slots: Slots, firm: [Edge], soft: [Edge]) -> List<Size> {
+  claim result.size == slots.all.size
+  claim every slot in result { slot < slots.all.size }
+  claim every slot in 0..slots.all.size { result.has(slot) }
+  claim every i, a in result {
+    every j, b in result {
+      if slots.all[a].phase < slots.all[b].phase { i < j }
+    }
+  }
+
+  claim every edge in firm {
+    every i, a in result {
+      every j, b in result {
+        if a == edge.earlier and b == edge.later and slots.is_within_phase(edge) { i < j }
+      }
+    }
+  }
+
   // The phases alone decide an edge between two of them, so it mustn't sway the order within one.
   kept = precedence.with_compatible(
     slots.all.size,
@@ -76,9 +161,22 @@ fn arrange(slots: Slots, firm: [Edge], soft: [Edge]) -> List<Size> {
   order
 }
 
+fn positions_in(order: [Size]) -> List<Size> {
+  claim result.size == order.size
+  claim every slot in order { slot < result.size and order.get(result[slot]) == slot }
+
+  var positions = List<Size>.filled(order.size, 0)
+  for position, slot in order { positions[slot] = position }
+  positions
+}
+
 // A loop that spans phases has to have a wish that goes against them, and that wish makes a loop of
 // two links by itself. Any other loop is made only of wishes.
 fn find_loop(slots: Slots, firm: [Constraint]) -> List<Link>? {
+  claim if result is none {
+    every each in firm { not slots.is_against_phases(each.edge) }
+  }
+
   if firm.first_where(each => slots.is_against_phases(each.edge)) is some(backward) {
     return [
       wish_link(slots, backward),

@@ -1,30 +1,58 @@
 // Orders numbered nodes by edges that say which has to come first. It knows nothing of keys, phases
 // or wishes.
+part proofs/precedence
+
 import graph
 import ./reachability { Reachability }
 
 pub data Edge { earlier: Size, later: Size }
 
+pub spec fn Edge.holds_in(self, positions: [Size]) -> Bool {
+  @earlier < positions.size and @later < positions.size and positions[@earlier] < positions[@later]
+}
+
 // Returns each node's position in the order that respects every edge, and otherwise always takes
 // the lowest node that's free to go next. The edges must have no loop.
 pub fn ranks(node_count: Size, edges: [Edge]) -> List<Size> {
+  claim result.size == node_count
+  claim every edge in edges { edge.holds_in(result) }
+
   var followers = List.filled(node_count, List<Size>())
   var blocker_counts = List.filled(node_count, 0)
-  for edge in edges {
+  for at, edge in edges {
+    invariant are_tallied(edges[..at], followers, blocker_counts)
+
     followers[edge.earlier].push(edge.later)
     blocker_counts[edge.later] += 1
   }
 
-  var free = Heap<Size>()
+  var free = Heap<Size>(), placed = List<Size?>.filled(node_count, none)
   for node in 0..node_count {
+    invariant every other in free.items() { other < node }
+    invariant are_released_once(free.items(), placed, blocker_counts)
+
     if blocker_counts[node] == 0 { free.push(node, is_lower) }
   }
 
-  var placed = List<Size?>.filled(node_count, none)
   for rank in 0..node_count {
+    invariant are_counted(edges, placed, blocker_counts, [])
+    invariant are_released_once(free.items(), placed, blocker_counts)
+    invariant are_in_order(edges, placed, rank)
+
     node = free.pop(is_lower) else panic("the edges have no loop")
+    spec before = placed
     placed[node] = rank
-    for follower in followers[node] {
+    prove before[node] is none and blocker_counts[node] == 0
+    prove every other in 0..node_count {
+      blocker_counts[other] == blockers(edges, placed, other) + followers[node].count_of(other)
+    } by {
+      placing_unblocks(edges, before, placed, node, other)
+    }
+
+    for at, follower in followers[node] {
+      invariant are_counted(edges, placed, blocker_counts, followers[node][at..])
+      invariant are_released_once(free.items(), placed, blocker_counts)
+
       blocker_counts[follower] -= 1
       if blocker_counts[follower] == 0 { free.push(follower, is_lower) }
     }
@@ -50,6 +78,8 @@ pub fn find_loop(node_count: Size, edges: [Edge]) -> List<Int>? {
 // Returns the firm edges, followed by each soft edge in turn that makes no loop with those that
 // were kept before it.
 pub fn with_compatible(node_count: Size, firm: [Edge], soft: [Edge]) -> List<Edge> {
+  claim firm.is_prefix_of(result)
+
   // A loop never leaves its strongly connected group, so only the edges within one need a search.
   groups = network_of(node_count, firm + soft).graph.strongly_connected_components().labels
   var contested = Reachability(node_count)

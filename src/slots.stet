@@ -8,7 +8,8 @@ pub data Slot { phase: Int, holder: Text }
 
 // An entry shares its slot with its replacement, and with that one's, and the last of them holds
 // it. A replacement that waits for its target has no slot.
-pub data Slots { all: List<Slot> = [], by_key: Map<Text, Size> = Map() }
+pub type Slots { pub readonly all: List<Slot> = [], pub readonly by_key: Map<Text, Size> = Map() }
+  claim every _, slot in @by_key { slot < @all.size }
 
 // Maps each key that's to be replaced to the key of its replacement.
 type Successors = Map<Text, Text>
