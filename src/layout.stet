@@ -1,7 +1,7 @@
 // Works out the order from the requests alone.
 import ./precedence { Edge }
 import ./refusals { Link, Refusal }
-import ./requests { EntryWish, Request, Strength, Wish }
+import ./requests { EntryWish, Request, Strength, Wish, have_different_keys }
 import ./slots { Slots }
 
 pub type Layout {
@@ -38,6 +38,8 @@ fn Constraint.entry_wish(self) -> EntryWish { EntryWish { owner: @owner, wish: @
 
 // Ties are settled by the order of the requests, so the caller keeps them sorted by key.
 pub fn settle(requests: [Request]) -> Layout fails Refusal {
+  proved require have_different_keys(requests)
+
   // Every firm wish holds.
   claim if succeeds {
     every request in requests {

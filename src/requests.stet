@@ -34,3 +34,17 @@ pub type Place = phase(Int) | instead_of(Text)
 
 // An entry without its value, which has no say in the order.
 pub data Request { key: Text, place: Place, wishes: List<Wish> }
+
+pub spec fn have_different_keys(requests: [Request]) -> Bool {
+  every j in 0..requests.size {
+    every i in 0..j { requests[i].key != requests[j].key }
+  }
+}
+
+pub spec fn is_registered(requests: [Request], key: Text) -> Bool {
+  any request in requests { request.key == key }
+}
+
+pub spec fn is_replaced(requests: [Request], key: Text) -> Bool {
+  any request in requests { request.place is :instead_of(target) and target == key }
+}

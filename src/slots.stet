@@ -1,7 +1,9 @@
 // Decides which entries are present, and gives each a numbered slot for the ordering to work on.
+part proofs/slots
+
 import ./precedence { Edge }
 import ./refusals { Refusal, Rivals }
-import ./requests { Request, Wish }
+import ./requests { Request, Wish, have_different_keys, is_registered, is_replaced }
 
 // A place in the order, and the key of the entry that holds it.
 pub data Slot { phase: Int, holder: Text }
@@ -10,17 +12,41 @@ pub data Slot { phase: Int, holder: Text }
 // it. A replacement that waits for its target has no slot.
 pub type Slots { pub readonly all: List<Slot> = [], pub readonly by_key: Map<Text, Size> = Map() }
   claim every _, slot in @by_key { slot < @all.size }
+  claim every index, slot in @all { @by_key.get(slot.holder) == index }
 
 // Maps each key that's to be replaced to the key of its replacement.
 type Successors = Map<Text, Text>
 
-// The requests must have different keys.
 pub fn Slots.of(requests: [Request]) -> Slots fails Refusal {
+  proved require have_different_keys(requests)
+  claim if succeeds {
+    every request in requests { result.gives_place(request) }
+  }
+
+  claim if succeeds { result.keeps_originals_apart(requests) }
+  claim if succeeds {
+    every key, slot in result.by_key {
+      is_registered(requests, key)
+        and (result.all[slot].holder == key) == not is_replaced(requests, key)
+    }
+  }
+
   successors = successors_of(requests)
   if find_replacement_loop(successors) is some(keys) { fail :replacement_loop(keys) }
 
   var slots = Slots {}
-  for request in requests {
+  for at, request in requests {
+    invariant lines_share_slots(slots.by_key, successors, none), slots.are_held_by_last(successors)
+    invariant every key, _ in slots.by_key {
+      is_registered(requests[..at], key) or is_successor(successors, key)
+    }
+
+    invariant every done in requests[..at] {
+      if done.place is :phase(_) { slots.gives_place(done) }
+    }
+
+    invariant slots.keeps_originals_apart(requests[..at])
+
     if request.place is :phase(phase) { slots.add(request.key, phase, successors) }
   }
 
@@ -29,9 +55,23 @@ pub fn Slots.of(requests: [Request]) -> Slots fails Refusal {
 
 // Adds a slot for an entry that replaces nothing, and for the line of replacements that follows it.
 fn Slots.add(edit self, original: Str, phase: Int, successors: Successors) {
+  proved require never_merge(successors)
+  proved require not @by_key.has(original), not is_successor(successors, original)
+  proved require lines_share_slots(@by_key, successors, none), @are_held_by_last(successors)
+  claim lines_share_slots(@by_key, successors, none), @are_held_by_last(successors)
+  claim only_line_was_added(old self, @by_key, original, successors)
+  claim (old @all).is_prefix_of(@all) and @all.get(old @all.size)?.phase == phase
+
   var holder = original
   @by_key[holder] = @all.size
   while successors.get(holder) is some(successor) {
+    invariant @by_key.get(holder) == @all.size
+    invariant lines_share_slots(@by_key, successors, holder)
+    invariant only_line_was_added(old self, @by_key, original, successors)
+    invariant every key, slot in @by_key {
+      slot < @all.size or key == holder or successors.has(key)
+    }
+
     holder = successor
     @by_key[holder] = @all.size
   }
@@ -40,8 +80,12 @@ fn Slots.add(edit self, original: Str, phase: Int, successors: Successors) {
 }
 
 fn successors_of(requests: [Request]) -> Successors fails Refusal {
+  claim if succeeds { are_successors_of(requests, result) }
+
   var successors = Successors()
-  for request in requests {
+  for at, request in requests {
+    invariant are_successors_of(requests[..at], successors)
+
     :instead_of(target) = request.place else continue
     if successors.get(target) is some(first) {
       fail :rival_replacements(Rivals { target, first, second: request.key })
@@ -87,4 +131,21 @@ pub fn Slots.is_against_phases(self, edge: Edge) -> Bool {
 
 pub fn Slots.is_within_phase(self, edge: Edge) -> Bool {
   @all[edge.earlier].phase == @all[edge.later].phase
+}
+
+pub spec fn Slots.gives_place(self, request: Request) -> Bool {
+  match request.place {
+    :phase(phase) => @by_key.get(request.key) is some(slot) and @all[slot].phase == phase
+    :instead_of(target) => @by_key.get(request.key) == @by_key.get(target)
+  }
+}
+
+pub spec fn Slots.keeps_originals_apart(self, requests: [Request]) -> Bool {
+  every a in requests {
+    every b in requests {
+      if a.place is :phase(_) and b.place is :phase(_) and a.key != b.key {
+        @by_key.get(a.key) != @by_key.get(b.key)
+      }
+    }
+  }
 }

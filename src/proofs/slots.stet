@@ -1,0 +1,60 @@
+// The terms that the proof of `Slots.of` uses.
+part of slots
+
+spec fn is_successor(successors: Successors, key: Text) -> Bool {
+  any _, successor in successors { successor == key }
+}
+
+spec fn never_merge(successors: Successors) -> Bool {
+  every target, successor in successors {
+    every other_target, other in successors {
+      if successor == other { target == other_target }
+    }
+  }
+}
+
+// Each line of replacements has one slot or none, apart from the step that follows `unfinished`.
+spec fn lines_share_slots(
+  by_key: Map<Text, Size>,
+  successors: Successors,
+  unfinished: Text?,
+) -> Bool {
+  every target, successor in successors {
+    if unfinished == target {
+      not by_key.has(successor)
+    } else {
+      by_key.get(successor) == by_key.get(target)
+    }
+  }
+}
+
+// A key holds its slot exactly if it's the last of its line.
+spec fn Slots.are_held_by_last(self, successors: Successors) -> Bool {
+  every key, slot in @by_key { (@all[slot].holder == key) == not successors.has(key) }
+}
+
+// No key has lost or changed its slot, and the only new ones are the original and replacements.
+spec fn only_line_was_added(
+  before: Slots,
+  by_key: Map<Text, Size>,
+  original: Text,
+  successors: Successors,
+) -> Bool {
+  by_key.get(original) == before.all.size
+    and (every key, slot in before.by_key { by_key.get(key) == slot })
+    and every key, slot in by_key {
+      before.by_key.has(key)
+        or (slot == before.all.size and (key == original or is_successor(successors, key)))
+    }
+}
+
+spec fn are_successors_of(requests: [Request], successors: Successors) -> Bool {
+  (every request in requests {
+    if request.place is :instead_of(target) { successors.get(target) == request.key }
+  })
+    and every target, successor in successors {
+      any request in requests {
+        request.key == successor and request.place is :instead_of(named) and named == target
+      }
+    }
+}
