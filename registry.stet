@@ -7,6 +7,7 @@ pub module
 import ./src/layout { Layout, settle }
 import ./src/refusals
 import ./src/requests { Request }
+import ./src/rules
 
 pub type Place = requests.Place
 pub type Wish = requests.Wish
@@ -37,6 +38,13 @@ pub type Registry<Value: Owned> {
   // The requests keep no trace of the order of arrival, and the layout comes from them alone.
   claim @requests.strictly_sorted(has_lower_key)
   claim identical(@layout, settle(@requests))
+  claim rules.firm_wishes_hold(@requests, @layout)
+  claim rules.broken_wishes_are_listed(@requests, @layout)
+  claim rules.listed_wishes_are_broken(@layout)
+  claim rules.places_are_given(@requests, @layout)
+  claim rules.phases_are_in_order(@requests, @layout)
+  claim rules.order_has_no_extras(@requests, @layout)
+  claim rules.order_loses_nothing(@requests, @layout)
 
 pub fn Registry.new() -> Registry<Value> {
   claim result.requests.is_empty()

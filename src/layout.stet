@@ -2,6 +2,7 @@
 import ./precedence { Edge }
 import ./refusals { Link, Refusal }
 import ./requests { EntryWish, Request, Strength, Wish, have_different_keys }
+import ./rules
 import ./slots { Slots }
 
 pub type Layout {
@@ -20,17 +21,6 @@ pub fn Layout.holder(self, key: Str) -> Str? {
 
 pub fn Layout.position(self, key: Str) -> Size? { @slot_positions[try @slots.by_key.get(key)] }
 
-// Whether a wish holds, or asks nothing: an end is absent, or the two ends share one place.
-pub spec fn Layout.respects(self, owner: Text, wish: Wish) -> Bool {
-  own = @position(owner) else return true
-  other = @position(wish.target) else return true
-  if own == other { return owner != wish.target }
-  match wish.side {
-    :before => own < other
-    :after => own > other
-  }
-}
-
 // A wish that isn't dormant, and the slots that it puts in order.
 data Constraint { owner: Str, wish: read Wish, edge: Edge }
 
@@ -39,29 +29,13 @@ fn Constraint.entry_wish(self) -> EntryWish { EntryWish { owner: @owner, wish: @
 // Ties are settled by the order of the requests, so the caller keeps them sorted by key.
 pub fn settle(requests: [Request]) -> Layout fails Refusal {
   proved require have_different_keys(requests)
-
-  // Every firm wish holds.
-  claim if succeeds {
-    every request in requests {
-      every wish in request.wishes {
-        if wish.strength is :firm { result.respects(request.key, wish) }
-      }
-    }
-  }
-
-  // A wish is listed as dropped if the order breaks it, and only then.
-  claim if succeeds {
-    every request in requests {
-      every wish in request.wishes {
-        result.respects(request.key, wish)
-          or any listed in result.dropped { listed.owner == request.key and listed.wish == wish }
-      }
-    }
-  }
-
-  claim if succeeds {
-    every listed in result.dropped { not result.respects(listed.owner, listed.wish) }
-  }
+  claim if succeeds { rules.firm_wishes_hold(requests, result) }
+  claim if succeeds { rules.broken_wishes_are_listed(requests, result) }
+  claim if succeeds { rules.listed_wishes_are_broken(result) }
+  claim if succeeds { rules.places_are_given(requests, result) }
+  claim if succeeds { rules.phases_are_in_order(requests, result) }
+  claim if succeeds { rules.order_has_no_extras(requests, result) }
+  claim if succeeds { rules.order_loses_nothing(requests, result) }
 
   slots = Slots.of(requests)
   firm = constraints(slots, requests, :firm)
@@ -71,6 +45,7 @@ pub fn settle(requests: [Request]) -> Layout fails Refusal {
   order = arrange(slots, edges_of(firm), edges_of(soft))
   slot_positions = positions_in(order)
   prove every slot in 0..order.size { order.get(slot_positions[slot]) == slot }
+  prove every at, slot in order { slot_positions[slot] == at }
   prove every each in firm { each.edge.holds_in(slot_positions) } by {
     prove edges_of(firm).has(each.edge)
     prove order[slot_positions[each.edge.earlier]] == each.edge.earlier
@@ -135,6 +110,7 @@ fn edges_of(constraints: [Constraint]) -> List<Edge> { constraints.map(each => e
 fn arrange(slots: Slots, firm: [Edge], soft: [Edge]) -> List<Size> {
   claim result.size == slots.all.size
   claim every slot in result { slot < slots.all.size }
+  claim result.all_distinct(slot => slot)
   claim every slot in 0..slots.all.size { result.has(slot) }
   claim every i, a in result {
     every j, b in result {

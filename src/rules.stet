@@ -1,0 +1,76 @@
+// The rules that a layout is proved to keep. They're stated in terms of what a user can read: the
+// order, each key's position and the dropped wishes.
+import ./layout { Layout }
+import ./requests { Request, Wish, is_registered, is_replaced }
+
+// Whether a wish holds, or asks nothing because an end is absent or the two keys share one place.
+pub spec fn is_respected(layout: Layout, owner: Text, wish: Wish) -> Bool {
+  own = layout.position(owner) else return true
+  other = layout.position(wish.target) else return true
+  if own == other { return owner != wish.target }
+  match wish.side {
+    :before => own < other
+    :after => own > other
+  }
+}
+
+pub spec fn firm_wishes_hold(requests: [Request], layout: Layout) -> Bool {
+  every request in requests {
+    every wish in request.wishes {
+      wish.strength is :soft or is_respected(layout, request.key, wish)
+    }
+  }
+}
+
+pub spec fn broken_wishes_are_listed(requests: [Request], layout: Layout) -> Bool {
+  every request in requests {
+    every wish in request.wishes {
+      is_respected(layout, request.key, wish)
+        or any listed in layout.dropped { listed.owner == request.key and listed.wish == wish }
+    }
+  }
+}
+
+pub spec fn listed_wishes_are_broken(layout: Layout) -> Bool {
+  every listed in layout.dropped { not is_respected(layout, listed.owner, listed.wish) }
+}
+
+// An entry that replaces nothing always has a place. A replacement has its target's, or none while
+// its target has none.
+pub spec fn places_are_given(requests: [Request], layout: Layout) -> Bool {
+  every request in requests {
+    match request.place {
+      :phase(_) => layout.position(request.key) is not none
+      :instead_of(target) => layout.position(request.key) == layout.position(target)
+    }
+  }
+}
+
+// No two entries that replace nothing share a place, and one in a lower phase comes first.
+pub spec fn phases_are_in_order(requests: [Request], layout: Layout) -> Bool {
+  every a in requests {
+    every b in requests {
+      if a.key != b.key and a.place is :phase(a_phase) and b.place is :phase(b_phase) {
+        layout.position(a.key) is some(a_at)
+          and layout.position(b.key) is some(b_at)
+          and if a_phase < b_phase { a_at < b_at } else { a_at != b_at }
+      }
+    }
+  }
+}
+
+// The order has only registered entries that nothing replaces, and has each at its one position.
+pub spec fn order_has_no_extras(requests: [Request], layout: Layout) -> Bool {
+  every at, key in layout.order {
+    is_registered(requests, key) and not is_replaced(requests, key) and layout.position(key) == at
+  }
+}
+
+// An entry that has a place is found there in the order, unless it has been replaced.
+pub spec fn order_loses_nothing(requests: [Request], layout: Layout) -> Bool {
+  every request in requests {
+    if layout.position(request.key) is some(at) {
+      is_replaced(requests, request.key) or layout.order.get(at) == request.key
+    }
+  }
+}
