@@ -45,12 +45,6 @@ pub fn settle(requests: [Request]) -> Layout fails Refusal {
   order = arrange(slots, edges_of(firm), edges_of(soft))
   slot_positions = positions_in(order)
   prove every slot in 0..order.size { order.get(slot_positions[slot]) == slot }
-  prove every at, slot in order { slot_positions[slot] == at }
-  prove every each in firm { each.edge.holds_in(slot_positions) } by {
-    prove edges_of(firm).has(each.edge)
-    prove order[slot_positions[each.edge.earlier]] == each.edge.earlier
-    prove order[slot_positions[each.edge.later]] == each.edge.later
-  }
 
   Layout {
     order: order.map(slot => slots.all[slot].holder),

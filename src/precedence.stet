@@ -36,8 +36,10 @@ pub fn ranks(node_count: Size, edges: [Edge]) -> List<Size> {
 
   for rank in 0..node_count {
     invariant are_counted(edges, placed, blocker_counts, [])
-    invariant are_released_once(free.items(), placed, blocker_counts)
     invariant are_in_order(edges, placed, rank)
+
+    // This is why no node is placed twice, which would overwrite its rank.
+    invariant are_released_once(free.items(), placed, blocker_counts)
 
     node = free.pop(is_lower) else panic("the edges have no loop")
     spec before = placed

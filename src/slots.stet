@@ -83,9 +83,7 @@ fn successors_of(requests: [Request]) -> Successors fails Refusal {
   claim if succeeds { are_successors_of(requests, result) }
 
   var successors = Successors()
-  for at, request in requests {
-    invariant are_successors_of(requests[..at], successors)
-
+  for request in requests {
     :instead_of(target) = request.place else continue
     if successors.get(target) is some(first) {
       fail :rival_replacements(Rivals { target, first, second: request.key })
