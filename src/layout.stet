@@ -29,6 +29,7 @@ fn Constraint.entry_wish(self) -> EntryWish { EntryWish { owner: @owner, wish: @
 // Ties are settled by the order of the requests, so the caller keeps them sorted by key.
 pub fn settle(requests: [Request]) -> Layout fails Refusal {
   proved require have_different_keys(requests)
+  claim terminates
   claim if succeeds { rules.firm_wishes_hold(requests, result) }
   claim if succeeds { rules.broken_wishes_are_listed(requests, result) }
   claim if succeeds { rules.listed_wishes_are_broken(result) }

@@ -65,6 +65,7 @@ fn Slots.add(edit self, original: Str, phase: Int, successors: Successors) {
   var holder = original
   @by_key[holder] = @all.size
   while successors.get(holder) is some(successor) {
+    decreases successors.values().count(key => not @by_key.has(key))
     invariant @by_key.get(holder) == @all.size
     invariant lines_share_slots(@by_key, successors, holder)
     invariant only_line_was_added(old self, @by_key, original, successors)
