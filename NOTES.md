@@ -18,3 +18,15 @@
 5. Every entry is in the order exactly once, unless it's replaced or waits for one to replace.
 6. A soft wish between present entries holds or is listed as dropped, and is never dropped needlessly.
 7. A wish about an absent key does nothing until that key appears.
+
+## Other rules that a user would notice
+- Of entries that conflict, the one that arrives last is refused, even if it has no wishes and only
+  wakes those of others.
+- A wish between an entry and its own replacement has no effect, and isn't listed as dropped.
+- A wish aimed at the entry's own key can't hold, so a firm one is refused and a soft one is dropped.
+- The wishes of a waiting replacement, and those aimed at it, lie dormant with it.
+- The key of a replaced or waiting entry is still taken.
+- Rival replacements and loops of replacements are refused at once, even while they'd be waiting.
+- A dropped wish, or one in a loop, is shown as it was written, even if it names a replaced key. The
+  two ends of a loop's link are the entries that hold those places now.
+- Keys are compared byte for byte, and any text is a key. Entries can't be removed.
