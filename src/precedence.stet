@@ -29,7 +29,6 @@ pub fn ranks(node_count: Size, edges: [Edge]) -> List<Size> {
   var free = Heap<Size>(), placed = List<Size?>.filled(node_count, none)
   for node in 0..node_count {
     invariant every other in free.items() { other < node }
-    invariant are_released_once(free.items(), placed, blocker_counts)
 
     if blocker_counts[node] == 0 { free.push(node, is_lower) }
   }

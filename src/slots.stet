@@ -45,6 +45,7 @@ pub fn Slots.of(requests: [Request]) -> Slots fails Refusal {
       if done.place is :phase(_) { slots.gives_place(done) }
     }
 
+    // Each original gets a new slot, and `add` leaves the earlier ones alone.
     invariant slots.keeps_originals_apart(requests[..at])
 
     if request.place is :phase(phase) { slots.add(request.key, phase, successors) }
