@@ -63,6 +63,12 @@ test "a firm wish can't overrule the phases" {
       + `b -> a (phase 1 comes before phase 2)`
 }
 
+test "a loop shows the entries' own phases, however far apart they are" {
+  expect refusal_of([entry("a", [Wish.before("b")], 40), entry("b", phase: -3)])
+    == `firm wishes form a loop: a -> b ("a" must come before "b"), `
+      + `b -> a (phase -3 comes before phase 40)`
+}
+
 test "the loop that's shown leaves out detours and bystanders" {
   var menu = registry_of([
     entry("a", [Wish.before("b")]),

@@ -17,6 +17,11 @@ test "any Int is a phase, and any text is a key" {
   expect registry_of([last, first]).order() == ["é", ""]
 }
 
+test "keys that only look alike are different keys" {
+  alike: List<Text> = ["", " ", "A", "a", "a ", "e\u{301}", "\u{e9}"]
+  expect registry_of(alike.reversed().map(key => entry(key))).order() == alike
+}
+
 test "lookup and iteration give each key its own value" {
   menu = registry_of([entry("save"), entry("open")])
   expect menu.get("save") == "SAVE" and menu.position("save") == 1

@@ -56,6 +56,11 @@ pub fn Model.holder(self, key: Str) -> Text? {
   if @replacement(key) is some(next) { @holder(next) } else { key }
 }
 
+pub fn Model.value(self, key: Str) -> Text? {
+  holder = try @holder(key)
+  @entries.first_where(entry => entry.key == holder)?.value
+}
+
 // In order of priority.
 pub fn Model.wishes(self, strength: Strength) -> List<EntryWish> {
   @entries

@@ -1,0 +1,68 @@
+// Draws random entries. Each test run has only a few keys and phases, so that entries often name
+// each other and share a phase, but it takes them from the awkward ones.
+import random { Rng }
+import registry { Entry, Wish }
+
+// Many of these would be equal if they were trimmed, cut short, normalized or folded to one case.
+const awkward_keys: List<Text> = ["a", "b", "c", "d", "e", "f", "A", "B", "9", "09", "10"]
+  + ["", " ", "a ", "ab", "a\u{0}", "\""]
+  + ["\u{e9}", "\u{c9}", "e\u{301}", "\u{ff5e}", "\u{1f600}"]
+  + ["a-key-with-a-rather-long-prefix-1", "a-key-with-a-rather-long-prefix-2"]
+
+const awkward_phases: List<Int> = [
+  0,
+  1,
+  2,
+  -1,
+  -7,
+  256,
+  1 << 32,
+  Int.max_value(),
+  Int.max_value() - 1,
+  Int.min_value(),
+]
+
+pub type Draws { pub rng: Rng, pub readonly keys: List<Text>, phases: List<Int>, drawn: Int = 0 }
+
+pub fn Draws.new(seed: Int, key_count: Size) -> Draws {
+  var rng = random.new(u64(seed)), keys = copy awkward_keys, phases = copy awkward_phases
+  rng.shuffle(edit keys)
+  rng.shuffle(edit phases)
+  keys.truncate(key_count)
+  Draws { rng, keys, phases }
+}
+
+fn Draws.key(edit self) -> Text { @keys[@rng.below(@keys.size)] }
+
+fn Draws.wish(edit self) -> Wish {
+  Wish {
+    strength: if @rng.below(3) == 0 { :firm } else { :soft },
+    side: if @rng.below(2) == 0 { :before } else { :after },
+    target: @key(),
+  }
+}
+
+// No two entries get the same value, even if they have the same key.
+fn Draws.entry(edit self, key: Str) -> Entry<Text> {
+  @drawn += 1
+  Entry {
+    key,
+    value: "value {@drawn}",
+    place: match @rng.below(16) {
+      0..=3 => :instead_of(@key())
+      4 | 5 => :phase(@phases[1])
+      6 => :phase(@phases[2])
+      else => :phase(@phases[0])
+    },
+    wishes: List.filled_by(@rng.below(4), _ => @wish()),
+  }
+}
+
+// An entry for each key, and one more that repeats a key, in a random order.
+pub fn Draws.entries(edit self) -> List<Entry<Text>> {
+  repeated = @key()
+  keys = @keys + [repeated]
+  var entries = keys.map(key => @entry(key))
+  @rng.shuffle(edit entries)
+  entries
+}
