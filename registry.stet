@@ -4,9 +4,11 @@
 
 pub module
 
+part laws
+
 import ./src/layout { Layout, settle }
 import ./src/refusals
-import ./src/requests { Request }
+import ./src/requests { Request, have_different_keys, is_registered }
 import ./src/rules
 
 pub type Place = requests.Place
@@ -28,7 +30,11 @@ pub data Entry<Value: Owned> {
   wishes: List<Wish> = [],
 }
 
-fn Entry.request(self) -> Request { Request { key: @key, place: @place, wishes: @wishes } }
+fn Entry.request(self) -> Request {
+  claim result.key == @key and result.place == @place and result.wishes == @wishes
+
+  Request { key: @key, place: @place, wishes: @wishes }
+}
 
 pub type Registry<Value: Owned> {
   values: Map<Text, Value>,
@@ -38,6 +44,7 @@ pub type Registry<Value: Owned> {
   // The requests keep no trace of the order of arrival, and the layout comes from them alone.
   claim @requests.strictly_sorted(has_lower_key)
   claim identical(@layout, settle(@requests))
+  claim every key: Text { @values.has(key) == is_registered(@requests, key) }
   claim rules.firm_wishes_hold(@requests, @layout)
   claim rules.broken_wishes_are_listed(@requests, @layout)
   claim rules.listed_wishes_are_broken(@layout)
@@ -61,6 +68,8 @@ pub fn Registry.insert(edit self, take entry: Entry<Value>) fails Refusal {
     is_permutation(@requests, old @requests + [(old entry).request()])
   }
 
+  claim if succeeds { stores_values(old @values, [old entry], @values) }
+
   @insert_all([entry])
 }
 
@@ -71,15 +80,34 @@ pub fn Registry.insert_all(edit self, take entries: List<Entry<Value>>) fails Re
     is_permutation(@requests, old @requests + (old entries).map(entry => entry.request()))
   }
 
+  claim if succeeds { stores_values(old @values, old entries, @values) }
+
   all = merge(@requests, entries.map(entry => entry.request()))
+  prove every entry in entries { not @values.has(entry.key) }
+  prove entries.all_distinct(entry => entry.key)
   @layout = settle(all)
   @requests = all
-  for entry in take entries { @values[entry.key] = take entry.value }
+  for at, entry in take entries {
+    invariant stores_values(old @values, (old entries)[..at], @values)
+
+    @values[entry.key] = take entry.value
+  }
+}
+
+// Each new key has the value that came with it, and each old key still has its own.
+spec fn stores_values<Value: Owned>(
+  before: Map<Text, Value>,
+  entries: [Entry<Value>],
+  after: Map<Text, Value>,
+) -> Bool {
+  (every entry in entries { identical(after.get(entry.key), some(entry.value)) })
+    and every key, value in before { identical(after.get(key), some(value)) }
 }
 
 fn merge(registered: [Request], arrivals: [Request]) -> List<Request> fails Refusal {
   claim if succeeds { result.strictly_sorted(has_lower_key) }
   claim if succeeds { is_permutation(result, registered + arrivals) }
+  claim if succeeds { have_different_keys(registered + arrivals) }
 
   var all = registered + arrivals
   all.sort_with(has_lower_key)
@@ -96,6 +124,7 @@ fn has_lower_key(a: Request, b: Request) -> Bool { a.key < b.key }
 // replacement's.
 pub fn Registry.resolve(self, key: Str) -> Str? {
   from self
+  claim if @position(key) is some(at) { result == @order()[at] } else { result is none }
 
   @layout.holder(key)
 }
@@ -104,18 +133,36 @@ pub fn Registry.resolve(self, key: Str) -> Str? {
 pub fn Registry.get(self, key: Str) -> edit Value? { @values[try @resolve(key)] }
 
 // Returns where the entry that answers to this key is in `order`.
-pub fn Registry.position(self, key: Str) -> Size? { @layout.position(key) }
+pub fn Registry.position(self, key: Str) -> Size? {
+  claim result == @layout.position(key)
+
+  @layout.position(key)
+}
 
 // Returns the keys of the present entries, in their settled order.
-pub fn Registry.order(self) -> [Text] { @layout.order }
+pub fn Registry.order(self) -> [Text] {
+  claim result == @layout.order
+
+  @layout.order
+}
 
 // Returns the soft wishes that the order breaks, by their owners' keys and then as they were
 // listed. That's also their priority: a soft wish only gives way to phases, firm wishes and earlier
 // soft ones.
-pub fn Registry.dropped_wishes(self) -> [EntryWish] { @layout.dropped }
+pub fn Registry.dropped_wishes(self) -> [EntryWish] {
+  claim result == @layout.dropped
+
+  @layout.dropped
+}
 
 // Returns the keys of the replacements whose targets aren't present yet, in sorted order.
 pub fn Registry.waiting_replacements(self) -> List<Text> {
+  claim every key: Text {
+    result.has(key) == (is_registered(@requests, key) and @position(key) is none)
+  }
+
+  claim result.strictly_sorted((a, b) => a < b)
+
   @requests.map(request => request.key).filter(key => @position(key) is none)
 }
 
@@ -123,6 +170,7 @@ pub fn Registry.waiting_replacements(self) -> List<Text> {
 pub fn Registry.iter(self) -> Iter<Value> { Iter { keys: @layout.order, values: @values } }
 
 pub type Iter<Value: Owned> { keys: [Text], values: read Map<Text, Value> }
+  claim every key in @keys { @values.has(key) }
 
 pub Iter<Value> is Iterator {
   fn next(edit self) -> (Str, read Value)? {
@@ -130,12 +178,4 @@ pub Iter<Value> is Iterator {
     @keys = @keys[1..]
     (key, @values[key])
   }
-}
-
-// Two registries with the same entries agree, however those arrived and whatever their values are.
-pub proof fn arrival_order_is_ignored(a: Registry<Int>, b: Registry<Int>) {
-  require is_permutation(a.requests, b.requests)
-  claim a.order() == b.order() and a.dropped_wishes() == b.dropped_wishes()
-
-  permutation_sorted(a.requests, b.requests, has_lower_key)
 }

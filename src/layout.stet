@@ -12,6 +12,7 @@ pub type Layout {
   slot_positions: List<Size>,
 }
   claim @slot_positions.size == @slots.all.size
+  claim every position in @slot_positions { position < @order.size }
 
 pub fn Layout.holder(self, key: Str) -> Str? {
   from self
