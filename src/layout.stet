@@ -1,7 +1,9 @@
 // Works out the order from the requests alone.
+part proofs/layout
+
 import ./precedence { Edge }
 import ./refusals { Link, Refusal }
-import ./requests { EntryWish, Request, Strength, Wish, have_different_keys }
+import ./requests { EntryWish, Request, Strength, Wish, have_different_keys, made_by, wishes_of }
 import ./rules
 import ./slots { Slots }
 
@@ -34,6 +36,7 @@ pub fn settle(requests: [Request]) -> Layout fails Refusal {
   claim if succeeds { rules.firm_wishes_hold(requests, result) }
   claim if succeeds { rules.broken_wishes_are_listed(requests, result) }
   claim if succeeds { rules.listed_wishes_are_broken(result) }
+  claim if succeeds { rules.dropped_list_is_exact(requests, result) }
   claim if succeeds { rules.places_are_given(requests, result) }
   claim if succeeds { rules.phases_are_in_order(requests, result) }
   claim if succeeds { rules.order_has_no_extras(requests, result) }
@@ -48,12 +51,15 @@ pub fn settle(requests: [Request]) -> Layout fails Refusal {
   slot_positions = positions_in(order)
   prove every slot in 0..order.size { order.get(slot_positions[slot]) == slot }
 
-  Layout {
+  layout = Layout {
     order: order.map(slot => slots.all[slot].holder),
     dropped: broken_wishes(soft, slot_positions),
     slots,
     slot_positions,
   }
+
+  proof broken_edges_are_broken_wishes(layout, wishes_of(requests, :soft), soft)
+  layout
 }
 
 fn constraints(slots: Slots, requests: [Request], strength: Strength) -> List<Constraint> {
@@ -65,10 +71,17 @@ fn constraints(slots: Slots, requests: [Request], strength: Strength) -> List<Co
   }
 
   claim every each in result { slots.edge_for(each.owner, each.wish) == each.edge }
+  claim as_written(result) == awake(slots, wishes_of(requests, strength))
 
   var found = List<Constraint>()
-  for request in requests {
-    for wish in request.wishes {
+  for done, request in requests {
+    invariant as_written(found) == awake(slots, wishes_of(requests[..done], strength))
+
+    for at, wish in request.wishes {
+      invariant as_written(found)
+        == awake(slots, wishes_of(requests[..done], strength))
+          + awake(slots, made_by(request.key, request.wishes[..at], strength))
+
       if wish.strength == strength and slots.edge_for(request.key, wish) is some(edge) {
         found.push(Constraint { owner: request.key, wish, edge })
       }
@@ -94,6 +107,8 @@ fn broken_wishes(constraints: [Constraint], positions: [Size]) -> List<EntryWish
       listed.owner == each.owner and listed.wish == each.wish and not each.edge.holds_in(positions)
     }
   }
+
+  claim result == as_written(constraints.filter(each => not each.edge.holds_in(positions)))
 
   constraints
     .filter(each => positions[each.edge.earlier] >= positions[each.edge.later])

@@ -48,3 +48,12 @@ pub spec fn is_registered(requests: [Request], key: Text) -> Bool {
 pub spec fn is_replaced(requests: [Request], key: Text) -> Bool {
   any request in requests { request.place is :instead_of(target) and target == key }
 }
+
+// The wishes of one strength, in the order of their owners and then as each lists them.
+pub spec fn wishes_of(requests: [Request], strength: Strength) -> [EntryWish] {
+  requests.flat_map(request => made_by(request.key, request.wishes, strength))
+}
+
+pub spec fn made_by(owner: Text, wishes: [Wish], strength: Strength) -> [EntryWish] {
+  wishes.filter(wish => wish.strength == strength).map(wish => EntryWish { owner, wish })
+}

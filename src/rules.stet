@@ -1,7 +1,7 @@
 // The rules that a layout is proved to keep. They're stated in terms of what a user can read: the
 // order, each key's position and the dropped wishes.
 import ./layout { Layout }
-import ./requests { Request, Wish, is_registered, is_replaced }
+import ./requests { Request, Wish, is_registered, is_replaced, wishes_of }
 
 // Whether a wish holds, or asks nothing because an end is absent or the two keys share one place.
 pub spec fn is_respected(layout: Layout, owner: Text, wish: Wish) -> Bool {
@@ -33,6 +33,12 @@ pub spec fn broken_wishes_are_listed(requests: [Request], layout: Layout) -> Boo
 
 pub spec fn listed_wishes_are_broken(layout: Layout) -> Bool {
   every listed in layout.dropped { not is_respected(layout, listed.owner, listed.wish) }
+}
+
+// The list has only soft wishes that were made, each as often as it was made, in order of priority.
+pub spec fn dropped_list_is_exact(requests: [Request], layout: Layout) -> Bool {
+  layout.dropped
+    == wishes_of(requests, :soft).filter(made => not is_respected(layout, made.owner, made.wish))
 }
 
 // An entry that replaces nothing always has a place. A replacement has its target's, or none while
