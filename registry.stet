@@ -6,6 +6,7 @@ pub module
 
 part laws
 
+import ./src/conflicts
 import ./src/layout { Layout, settle }
 import ./src/refusals
 import ./src/requests { Request, have_different_keys, is_registered }
@@ -64,11 +65,11 @@ pub fn Registry.new() -> Registry<Value> {
 // Adds an entry. If it's refused, nothing changes. Each call settles the whole order again, so use
 // `insert_all` for thousands of entries.
 pub fn Registry.insert(edit self, take entry: Entry<Value>) fails Refusal {
-  claim if fails { identical(self, old self) }
-  claim if succeeds {
-    is_permutation(@requests, old @requests + [(old entry).request()])
-  }
+  spec proposed = old @requests + [(old entry).request()]
 
+  claim if fails { identical(self, old self) }
+  claim if fails refusal { conflicts.is_real(proposed, refusal) }
+  claim if succeeds { is_permutation(@requests, proposed) }
   claim if succeeds { stores_values(old @values, [old entry], @values) }
 
   @insert_all([entry])
@@ -76,16 +77,22 @@ pub fn Registry.insert(edit self, take entry: Entry<Value>) fails Refusal {
 
 // Adds all of the entries, or none of them if they conflict with each other or with the registry.
 pub fn Registry.insert_all(edit self, take entries: List<Entry<Value>>) fails Refusal {
-  claim if fails { identical(self, old self) }
-  claim if succeeds {
-    is_permutation(@requests, old @requests + (old entries).map(entry => entry.request()))
-  }
+  spec proposed = old @requests + (old entries).map(entry => entry.request())
 
+  claim if fails { identical(self, old self) }
+  claim if fails refusal { conflicts.is_real(proposed, refusal) }
+  claim if succeeds { is_permutation(@requests, proposed) }
   claim if succeeds { stores_values(old @values, old entries, @values) }
 
   all = merge(@requests, entries.map(entry => entry.request()))
   prove every entry in entries { not @values.has(entry.key) }
   prove entries.all_distinct(entry => entry.key)
+  prove every refusal: Refusal {
+    if conflicts.is_real(all, refusal) { conflicts.is_real(proposed, refusal) }
+  } by {
+    conflicts.stays_real_in_any_order(all, proposed, refusal)
+  }
+
   @layout = settle(all)
   @requests = all
   for at, entry in take entries {
@@ -106,6 +113,7 @@ spec fn stores_values<Value: Owned>(
 }
 
 fn merge(registered: [Request], arrivals: [Request]) -> List<Request> fails Refusal {
+  claim if fails refusal { conflicts.is_real(registered + arrivals, refusal) }
   claim if succeeds { result.strictly_sorted(has_lower_key) }
   claim if succeeds { is_permutation(result, registered + arrivals) }
   claim if succeeds { have_different_keys(registered + arrivals) }

@@ -1,6 +1,7 @@
 // Works out the order from the requests alone.
 part proofs/layout
 
+import ./conflicts
 import ./precedence { Edge }
 import ./refusals { Link, Refusal }
 import ./requests { EntryWish, Request, Strength, Wish, have_different_keys, made_by, wishes_of }
@@ -33,6 +34,7 @@ fn Constraint.entry_wish(self) -> EntryWish { EntryWish { owner: @owner, wish: @
 pub fn settle(requests: [Request]) -> Layout fails Refusal {
   proved require have_different_keys(requests)
   claim terminates
+  claim if fails refusal { conflicts.is_real(requests, refusal) }
   claim if succeeds { rules.firm_wishes_hold(requests, result) }
   claim if succeeds { rules.broken_wishes_are_listed(requests, result) }
   claim if succeeds { rules.listed_wishes_are_broken(result) }

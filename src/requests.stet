@@ -49,6 +49,12 @@ pub spec fn is_replaced(requests: [Request], key: Text) -> Bool {
   any request in requests { request.place is :instead_of(target) and target == key }
 }
 
+pub spec fn replaces(requests: [Request], key: Text, target: Text) -> Bool {
+  any request in requests {
+    request.key == key and request.place is :instead_of(named) and named == target
+  }
+}
+
 // The wishes of one strength, in the order of their owners and then as each lists them.
 pub spec fn wishes_of(requests: [Request], strength: Strength) -> [EntryWish] {
   requests.flat_map(request => made_by(request.key, request.wishes, strength))

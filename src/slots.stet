@@ -1,6 +1,7 @@
 // Decides which entries are present, and gives each a numbered slot for the ordering to work on.
 part proofs/slots
 
+import ./conflicts
 import ./precedence { Edge }
 import ./refusals { Refusal, Rivals }
 import ./requests { Request, Wish, have_different_keys, is_registered, is_replaced }
@@ -19,6 +20,7 @@ type Successors = Map<Text, Text>
 
 pub fn Slots.of(requests: [Request]) -> Slots fails Refusal {
   proved require have_different_keys(requests)
+  claim if fails refusal { conflicts.is_real(requests, refusal) }
   claim if succeeds {
     every request in requests { result.gives_place(request) }
   }
@@ -82,6 +84,8 @@ fn Slots.add(edit self, original: Str, phase: Int, successors: Successors) {
 }
 
 fn successors_of(requests: [Request]) -> Successors fails Refusal {
+  proved require have_different_keys(requests)
+  claim if fails refusal { conflicts.is_real(requests, refusal) }
   claim if succeeds { are_successors_of(requests, result) }
 
   var successors = Successors()
@@ -99,6 +103,8 @@ fn successors_of(requests: [Request]) -> Successors fails Refusal {
 
 // Lines of replacements never fork or merge, so a walk can only loop by coming back to its start.
 fn find_replacement_loop(successors: Successors) -> List<Text>? {
+  claim if result is some(keys) { is_loop_of(successors, keys) }
+
   var unvisited = copy successors
   for start, _ in successors {
     var line: List<Text> = [start]

@@ -58,3 +58,11 @@ spec fn are_successors_of(requests: [Request], successors: Successors) -> Bool {
       }
     }
 }
+
+spec fn follow_each_other(successors: Successors, keys: [Text]) -> Bool {
+  keys.size > 0 and every at in 1..keys.size { successors.get(keys[at - 1]) == keys[at] }
+}
+
+spec fn is_loop_of(successors: Successors, keys: [Text]) -> Bool {
+  follow_each_other(successors, keys) and successors.get(keys[keys.size - 1]) == keys[0]
+}
