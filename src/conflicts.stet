@@ -1,7 +1,8 @@
 // What has to be true of some entries for a refusal of them to be right. It's stated of the entries
 // as they were given, and shares nothing with the code that looks for conflicts.
-import ./refusals { Refusal, Rivals }
-import ./requests { Request, replaces }
+import ./lines { Line }
+import ./refusals { Link, Refusal, Rivals }
+import ./requests { EntryWish, Request, replaces }
 
 pub spec fn is_real(requests: [Request], refusal: Refusal) -> Bool {
   match refusal {
@@ -9,7 +10,7 @@ pub spec fn is_real(requests: [Request], refusal: Refusal) -> Bool {
     :rival_replacements(Rivals { target, first, second }) =>
       first != second and replaces(requests, first, target) and replaces(requests, second, target)
     :replacement_loop(keys) => is_replacement_loop(requests, keys)
-    :firm_loop(_) => true  // This case is only tested so far.
+    :firm_loop(links) => is_firm_loop(requests, links)
   }
 }
 
@@ -19,7 +20,50 @@ pub spec fn is_replacement_loop(requests: [Request], keys: [Text]) -> Bool {
     and replaces(requests, keys[0], keys[keys.size - 1])
 }
 
+pub spec fn is_firm_loop(requests: [Request], links: [Link]) -> Bool {
+  links.size > 0
+    and (every link in links { is_forced(requests, link) })
+    and (every at in 1..links.size { links[at - 1].later == links[at].earlier })
+    and links[links.size - 1].later == links[0].earlier
+}
+
+// Both of a link's ends are present entries, and its reason really puts them in that order.
+pub spec fn is_forced(requests: [Request], link: Link) -> Bool {
+  any earlier: Line {
+    any later: Line { is_forced_between(requests, link, earlier, later) }
+  }
+}
+
+pub spec fn is_forced_between(requests: [Request], link: Link, earlier: Line, later: Line) -> Bool {
+  earlier.is_in(requests)
+    and earlier.keys.last() == link.earlier
+    and later.is_in(requests)
+    and later.keys.last() == link.later
+    and match link.reason {
+      :phases(low, high) => low < high and earlier.phase == low and later.phase == high
+      :wish(made) => is_firm_wish(requests, made) and asks_for(made, earlier, later)
+    }
+}
+
+pub spec fn is_firm_wish(requests: [Request], made: EntryWish) -> Bool {
+  made.wish.strength is :firm
+    and any request in requests { request.key == made.owner and request.wishes.has(made.wish) }
+}
+
+// A wish between an entry and its own replacement asks for nothing.
+spec fn asks_for(made: EntryWish, earlier: Line, later: Line) -> Bool {
+  (earlier.keys.last() != later.keys.last() or made.owner == made.wish.target)
+    and match made.wish.side {
+      :before => earlier.keys.has(made.owner) and later.keys.has(made.wish.target)
+      :after => earlier.keys.has(made.wish.target) and later.keys.has(made.owner)
+    }
+}
+
 pub proof fn stays_real_in_any_order(a: [Request], b: [Request], refusal: Refusal) {
   require is_permutation(a, b), is_real(a, refusal)
   claim is_real(b, refusal)
+
+  prove every line: Line {
+    if line.is_in(a) { line.is_in(b) }
+  }
 }

@@ -46,7 +46,7 @@ pub fn settle(requests: [Request]) -> Layout fails Refusal {
 
   slots = Slots.of(requests)
   firm = constraints(slots, requests, :firm)
-  if find_loop(slots, firm) is some(links) { fail :firm_loop(links) }
+  if find_loop(slots, firm, proof_only(requests)) is some(links) { fail :firm_loop(links) }
 
   soft = constraints(slots, requests, :soft)
   order = arrange(slots, edges_of(firm), edges_of(soft))
@@ -73,6 +73,11 @@ fn constraints(slots: Slots, requests: [Request], strength: Strength) -> List<Co
   }
 
   claim every each in result { slots.edge_for(each.owner, each.wish) == each.edge }
+  claim every each in result {
+    each.wish.strength == strength
+      and any request in requests { request.key == each.owner and request.wishes.has(each.wish) }
+  }
+
   claim as_written(result) == awake(slots, wishes_of(requests, strength))
 
   var found = List<Constraint>()
@@ -163,7 +168,10 @@ fn positions_in(order: [Size]) -> List<Size> {
 
 // A loop that spans phases has to have a wish that goes against them, and that wish makes a loop of
 // two links by itself. Any other loop is made only of wishes.
-fn find_loop(slots: Slots, firm: [Constraint]) -> List<Link>? {
+fn find_loop(slots: Slots, firm: [Constraint], requests: ProofOnly<[Request]>) -> List<Link>? {
+  proved require every slot in slots.all { slot.line.is_in(requests) }
+  proved require every each in firm { each.is_firm_in(slots, requests) }
+  claim if result is some(links) { conflicts.is_firm_loop(requests, links) }
   claim if result is none {
     every each in firm { not slots.is_against_phases(each.edge) }
   }

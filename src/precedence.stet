@@ -67,13 +67,40 @@ fn is_lower(a: Size, b: Size) -> Bool { a < b }
 // Finds the first edge that's on a loop, and returns a shortest loop that starts with it, as
 // indexes into `edges`.
 pub fn find_loop(node_count: Size, edges: [Edge]) -> List<Int>? {
+  claim if result is some(indexes) { is_loop(edges, indexes) }
+
   network = network_of(node_count, edges)
   groups = network.graph.strongly_connected_components().labels
   first = try edges.find_where(edge => groups[edge.earlier] == groups[edge.later])
   costs = List.filled(edges.size, u32(1))
   way_back = network.shortest_path(edges[first].later, edges[first].earlier, costs)
     else panic("the nodes of a group all reach each other")
-  [first] + way_back.edges.map(index => Int(index))
+  indexes = [first] + way_back.edges.map(index => Int(index))
+
+  // The graph package doesn't claim that its paths join up, so this checks that one does.
+  if not joins_up(edges, indexes) { panic("the way back leads to the first edge") }
+  indexes
+}
+
+pub spec fn is_loop(edges: [Edge], indexes: [Int]) -> Bool {
+  indexes.size > 0
+    and (every index in indexes { 0 <= index < edges.size })
+    and (every at in 1..indexes.size { edges[indexes[at - 1]].later == edges[indexes[at]].earlier })
+    and edges[indexes[indexes.size - 1]].later == edges[indexes[0]].earlier
+}
+
+fn joins_up(edges: [Edge], indexes: [Int]) -> Bool {
+  claim result == is_loop(edges, indexes)
+
+  var node = edges[indexes[indexes.size - 1]].later
+  for at, index in indexes {
+    invariant at == 0 or edges[indexes[0]].earlier == edges[indexes[indexes.size - 1]].later
+
+    if edges[index].earlier != node { return false }
+    node = edges[index].later
+  }
+
+  true
 }
 
 // Returns the firm edges, followed by each soft edge in turn that makes no loop with those that

@@ -2,18 +2,23 @@
 part proofs/slots
 
 import ./conflicts
+import ./lines { Line }
 import ./precedence { Edge }
 import ./refusals { Refusal, Rivals }
 import ./requests { Request, Wish, have_different_keys, is_registered, is_replaced }
 
 // A place in the order, and the key of the entry that holds it.
-pub data Slot { phase: Int, holder: Text }
+pub data Slot { phase: Int, holder: Text, line: ProofOnly<Line> }
 
 // An entry shares its slot with its replacement, and with that one's, and the last of them holds
 // it. A replacement that waits for its target has no slot.
 pub type Slots { pub readonly all: List<Slot> = [], pub readonly by_key: Map<Text, Size> = Map() }
   claim every _, slot in @by_key { slot < @all.size }
   claim every index, slot in @all { @by_key.get(slot.holder) == index }
+  claim every slot in @all {
+    slot.line.keys.last() == slot.holder and slot.line.phase == slot.phase
+  }
+  claim every key, slot in @by_key { @all[slot].line.keys.has(key) }
 
 // Maps each key that's to be replaced to the key of its replacement.
 type Successors = Map<Text, Text>
@@ -23,6 +28,10 @@ pub fn Slots.of(requests: [Request]) -> Slots fails Refusal {
   claim if fails refusal { conflicts.is_real(requests, refusal) }
   claim if succeeds {
     every request in requests { result.gives_place(request) }
+  }
+
+  claim if succeeds {
+    every slot in result.all { slot.line.is_in(requests) }
   }
 
   claim if succeeds { result.keeps_originals_apart(requests) }
@@ -47,6 +56,8 @@ pub fn Slots.of(requests: [Request]) -> Slots fails Refusal {
       if done.place is :phase(_) { slots.gives_place(done) }
     }
 
+    invariant every slot in slots.all { slot.line.is_in(requests) }
+
     // Each original gets a new slot, and `add` leaves the earlier ones alone.
     invariant slots.keeps_originals_apart(requests[..at])
 
@@ -64,12 +75,17 @@ fn Slots.add(edit self, original: Str, phase: Int, successors: Successors) {
   claim lines_share_slots(@by_key, successors, none), @are_held_by_last(successors)
   claim only_line_was_added(old self, @by_key, original, successors)
   claim (old @all).is_prefix_of(@all) and @all.get(old @all.size)?.phase == phase
+  claim @all.size == old @all.size + 1
+  claim is_line_from(successors, original, @all[old @all.size].line.keys)
 
   var holder = original
+  spec var keys: [Text] = [original]
   @by_key[holder] = @all.size
   while successors.get(holder) is some(successor) {
     decreases successors.values().count(key => not @by_key.has(key))
     invariant @by_key.get(holder) == @all.size
+    invariant follow_each_other(successors, keys), keys[0] == original, keys.last() == holder
+    invariant every key, slot in @by_key { slot < @all.size or keys.has(key) }
     invariant lines_share_slots(@by_key, successors, holder)
     invariant only_line_was_added(old self, @by_key, original, successors)
     invariant every key, slot in @by_key {
@@ -77,10 +93,11 @@ fn Slots.add(edit self, original: Str, phase: Int, successors: Successors) {
     }
 
     holder = successor
+    spec keys = keys + [successor]
     @by_key[holder] = @all.size
   }
 
-  @all.push(Slot { phase, holder })
+  @all.push(Slot { phase, holder, line: proof_only(Line { keys, phase }) })
 }
 
 fn successors_of(requests: [Request]) -> Successors fails Refusal {

@@ -36,3 +36,8 @@ proof fn only_awake_wishes_break(layout: Layout, wishes: [EntryWish]) {
     only_awake_wishes_break(layout, wishes[..wishes.size - 1])
   }
 }
+
+spec fn Constraint.is_firm_in(self, slots: Slots, requests: [Request]) -> Bool {
+  slots.edge_for(@owner, @wish) == @edge
+    and conflicts.is_firm_wish(requests, EntryWish { owner: @owner, wish: @wish })
+}

@@ -66,3 +66,9 @@ spec fn follow_each_other(successors: Successors, keys: [Text]) -> Bool {
 spec fn is_loop_of(successors: Successors, keys: [Text]) -> Bool {
   follow_each_other(successors, keys) and successors.get(keys[keys.size - 1]) == keys[0]
 }
+
+spec fn is_line_from(successors: Successors, original: Text, keys: [Text]) -> Bool {
+  follow_each_other(successors, keys)
+    and keys[0] == original
+    and not successors.has(keys[keys.size - 1])
+}
