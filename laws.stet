@@ -1,12 +1,30 @@
 // What's proved about several calls together.
 part of registry
 
+import ./src/proofs/acceptance { is_among, orderable_entries_have_no_conflict }
+
 // Two registries with the same entries agree, however those arrived and whatever their values are.
 pub proof fn arrival_order_is_ignored(a: Registry<Int>, b: Registry<Int>) {
   require is_permutation(a.requests, b.requests)
   claim a.order() == b.order() and a.dropped_wishes() == b.dropped_wishes()
 
   permutation_sorted(a.requests, b.requests, has_lower_key)
+}
+
+// Entries that one registry has accepted are never refused by another that holds only some of the
+// rest, so they're accepted in any order and in any batches.
+fn insert_again(whole: Registry<Int>, edit other: Registry<Int>, take entries: List<Entry<Int>>)
+    fails Refusal {
+  spec proposed = old other.requests + (old entries).map(entry => entry.request())
+
+  proved require have_different_keys(proposed), is_among(proposed, whole.requests)
+  claim succeeds
+
+  prove every refusal: Refusal { not conflicts.is_real(proposed, refusal) } by {
+    orderable_entries_have_no_conflict(whole.requests, whole.layout, proposed, refusal)
+  }
+
+  other.insert_all(entries)
 }
 
 // A key finds a value exactly if it has a position, and that's the value of the entry that's there.

@@ -46,6 +46,7 @@ pub type Registry<Value: Owned> {
   claim @requests.strictly_sorted(has_lower_key)
   claim identical(@layout, settle(@requests))
   claim every key: Text { @values.has(key) == is_registered(@requests, key) }
+  claim conflicts.replacements_agree(@requests)
   claim rules.firm_wishes_hold(@requests, @layout)
   claim rules.broken_wishes_are_listed(@requests, @layout)
   claim rules.listed_wishes_are_broken(@layout)
@@ -85,8 +86,6 @@ pub fn Registry.insert_all(edit self, take entries: List<Entry<Value>>) fails Re
   claim if succeeds { stores_values(old @values, old entries, @values) }
 
   all = merge(@requests, entries.map(entry => entry.request()))
-  prove every entry in entries { not @values.has(entry.key) }
-  prove entries.all_distinct(entry => entry.key)
   prove every refusal: Refusal {
     if conflicts.is_real(all, refusal) { conflicts.is_real(proposed, refusal) }
   } by {
@@ -94,11 +93,26 @@ pub fn Registry.insert_all(edit self, take entries: List<Entry<Value>>) fails Re
   }
 
   @layout = settle(all)
-  @requests = all
-  for at, entry in take entries {
-    invariant stores_values(old @values, (old entries)[..at], @values)
+  prove every key: Text {
+    is_registered(all, key) == (@values.has(key) or entries.any(entry => entry.key == key))
+  }
 
-    @values[entry.key] = take entry.value
+  @requests = all
+  store(edit @values, entries)
+}
+
+fn store<Value: Owned>(edit values: Map<Text, Value>, take entries: List<Entry<Value>>) {
+  proved require entries.all_distinct(entry => entry.key)
+  proved require every entry in entries { not values.has(entry.key) }
+  claim stores_values(old values, old entries, values)
+  claim every key: Text {
+    values.has(key) == ((old values).has(key) or (old entries).any(entry => entry.key == key))
+  }
+
+  for at, entry in take entries {
+    invariant stores_values(old values, (old entries)[..at], values)
+
+    values[entry.key] = take entry.value
   }
 }
 

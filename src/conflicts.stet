@@ -20,6 +20,15 @@ pub spec fn is_replacement_loop(requests: [Request], keys: [Text]) -> Bool {
     and replaces(requests, keys[0], keys[keys.size - 1])
 }
 
+// No two entries replace the same key, and no replacements form a loop.
+pub spec fn replacements_agree(requests: [Request]) -> Bool {
+  (every a in requests {
+    every b in requests {
+      if a.place is :instead_of(_) and a.place == b.place { a.key == b.key }
+    }
+  }) and every keys: List<Text> { not is_replacement_loop(requests, keys) }
+}
+
 pub spec fn is_firm_loop(requests: [Request], links: [Link]) -> Bool {
   links.size > 0
     and (every link in links { is_forced(requests, link) })

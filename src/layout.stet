@@ -35,6 +35,7 @@ pub fn settle(requests: [Request]) -> Layout fails Refusal {
   proved require have_different_keys(requests)
   claim terminates
   claim if fails refusal { conflicts.is_real(requests, refusal) }
+  claim if succeeds { conflicts.replacements_agree(requests) }
   claim if succeeds { rules.firm_wishes_hold(requests, result) }
   claim if succeeds { rules.broken_wishes_are_listed(requests, result) }
   claim if succeeds { rules.listed_wishes_are_broken(result) }

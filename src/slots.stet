@@ -34,6 +34,7 @@ pub fn Slots.of(requests: [Request]) -> Slots fails Refusal {
     every slot in result.all { slot.line.is_in(requests) }
   }
 
+  claim if succeeds { conflicts.replacements_agree(requests) }
   claim if succeeds { result.keeps_originals_apart(requests) }
   claim if succeeds {
     every key, slot in result.by_key {
@@ -120,13 +121,37 @@ fn successors_of(requests: [Request]) -> Successors fails Refusal {
 
 // Lines of replacements never fork or merge, so a walk can only loop by coming back to its start.
 fn find_replacement_loop(successors: Successors) -> List<Text>? {
+  proved require never_merge(successors)
   claim if result is some(keys) { is_loop_of(successors, keys) }
+  claim if result is none {
+    every keys: List<Text> { not is_loop_of(successors, keys) }
+  }
+
+  prove every keys: List<Text> {
+    if is_loop_of(successors, keys) { is_closed(successors, keys) }
+  } by {
+    loop_is_closed(successors, keys)
+  }
 
   var unvisited = copy successors
   for start, _ in successors {
+    invariant every key, successor in unvisited { successors.get(key) == successor }
+    invariant every keys: List<Text> {
+      if is_loop_of(successors, keys) {
+        every key in keys { unvisited.has(key) and _rest.has(key) }
+      }
+    }
+
     var line: List<Text> = [start]
     while unvisited.swap_remove(line[line.size - 1]) is some(successor) {
       decreases unvisited.size
+      invariant every key, next in unvisited { successors.get(key) == next }
+      invariant follow_each_other(successors, line), line[0] == start
+      invariant every keys: List<Text> {
+        if is_loop_of(successors, keys) {
+          walk_will_find(keys, unvisited, start, line[line.size - 1])
+        }
+      }
 
       if successor == start { return line }
       line.push(successor)

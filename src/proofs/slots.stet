@@ -72,3 +72,39 @@ spec fn is_line_from(successors: Successors, original: Text, keys: [Text]) -> Bo
     and keys[0] == original
     and not successors.has(keys[keys.size - 1])
 }
+
+// Each of the keys has its successor and its predecessor among them, as the keys of a loop do.
+spec fn is_closed(successors: Successors, keys: [Text]) -> Bool {
+  (every key in keys {
+    successors.get(key) is some(successor) and keys.has(successor)
+  })
+    and every target, successor in successors {
+      if keys.has(successor) { keys.has(target) }
+    }
+}
+
+// A walk stays inside or outside of a loop, and inside it only runs into its own start.
+spec fn walk_will_find(keys: [Text], unvisited: Successors, start: Text, latest: Text) -> Bool {
+  if keys.has(start) {
+    keys.has(latest) and unvisited.has(latest) and every target, successor in unvisited {
+      if keys.has(target) and successor != start {
+        successor != latest and unvisited.has(successor)
+      }
+    }
+  } else {
+    not keys.has(latest) and every key in keys { unvisited.has(key) }
+  }
+}
+
+proof fn loop_is_closed(successors: Successors, keys: [Text]) {
+  require never_merge(successors), is_loop_of(successors, keys)
+  claim is_closed(successors, keys)
+
+  prove every at in 0..keys.size {
+    successors.get(keys[at]) == keys[if at + 1 == keys.size { 0 } else { at + 1 }]
+  }
+
+  prove every at in 0..keys.size {
+    successors.get(keys[if at == 0 { keys.size - 1 } else { at - 1 }]) == keys[at]
+  }
+}
