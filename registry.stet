@@ -51,6 +51,7 @@ pub type Registry<Value: Owned> {
   claim rules.broken_wishes_are_listed(@requests, @layout)
   claim rules.listed_wishes_are_broken(@layout)
   claim rules.dropped_list_is_exact(@requests, @layout)
+  claim rules.no_wish_is_dropped_needlessly(@requests, @layout)
   claim rules.places_are_given(@requests, @layout)
   claim rules.phases_are_in_order(@requests, @layout)
   claim rules.order_has_no_extras(@requests, @layout)

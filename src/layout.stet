@@ -2,7 +2,8 @@
 part proofs/layout
 
 import ./conflicts
-import ./precedence { Edge }
+import ./precedence { Edge, are_kept_by, wins_first_dispute }
+import ./ranking { Ranking }
 import ./refusals { Link, Refusal }
 import ./requests { EntryWish, Request, Strength, Wish, have_different_keys, made_by, wishes_of }
 import ./rules
@@ -40,6 +41,7 @@ pub fn settle(requests: [Request]) -> Layout fails Refusal {
   claim if succeeds { rules.broken_wishes_are_listed(requests, result) }
   claim if succeeds { rules.listed_wishes_are_broken(result) }
   claim if succeeds { rules.dropped_list_is_exact(requests, result) }
+  claim if succeeds { rules.no_wish_is_dropped_needlessly(requests, result) }
   claim if succeeds { rules.places_are_given(requests, result) }
   claim if succeeds { rules.phases_are_in_order(requests, result) }
   claim if succeeds { rules.order_has_no_extras(requests, result) }
@@ -50,7 +52,8 @@ pub fn settle(requests: [Request]) -> Layout fails Refusal {
   if find_loop(slots, firm, proof_only(requests)) is some(links) { fail :firm_loop(links) }
 
   soft = constraints(slots, requests, :soft)
-  order = arrange(slots, edges_of(firm), edges_of(soft))
+  kept = edges_to_keep(slots, edges_of(firm), edges_of(soft))
+  order = arrange(slots, kept)
   slot_positions = positions_in(order)
   prove every slot in 0..order.size { order.get(slot_positions[slot]) == slot }
 
@@ -62,6 +65,10 @@ pub fn settle(requests: [Request]) -> Layout fails Refusal {
   }
 
   proof broken_edges_are_broken_wishes(layout, wishes_of(requests, :soft), soft)
+  spec ours = Ranking { ranks: layout.slot_positions }
+  prove keeps_phases(layout.slots, ours)
+  prove are_kept_by(kept, ours)
+  proof drops_are_needed(requests, layout, firm, soft)
   layout
 }
 
@@ -125,8 +132,44 @@ fn broken_wishes(constraints: [Constraint], positions: [Size]) -> List<EntryWish
 
 fn edges_of(constraints: [Constraint]) -> List<Edge> { constraints.map(each => each.edge) }
 
-// Returns the slots in their final order. No firm edge may go against the phases.
-fn arrange(slots: Slots, firm: [Edge], soft: [Edge]) -> List<Size> {
+// The phases alone decide an edge between two of them, so it mustn't sway the order within one.
+fn edges_to_keep(slots: Slots, firm: [Edge], soft: [Edge]) -> List<Edge> {
+  claim every edge in firm {
+    if slots.is_within_phase(edge) { result.has(edge) }
+  }
+
+  claim every edge in result {
+    slots.is_within_phase(edge) and (firm.has(edge) or soft.has(edge))
+  }
+
+  claim every ours: Ranking {
+    if are_kept_by(result, ours) and keeps_phases(slots, ours) {
+      beats_every_rival(slots, firm, soft, ours)
+    }
+  }
+
+  firm_within = firm.filter(edge => slots.is_within_phase(edge))
+  soft_within = soft.filter(edge => slots.is_within_phase(edge))
+  prove every edge in soft {
+    edge.earlier < slots.all.size and edge.later < slots.all.size
+  }
+
+  prove soft_within == within_phases(slots, soft)
+  prove every ours: Ranking {
+    every rival: Ranking {
+      if keeps_phases(slots, ours) and keeps_phases(slots, rival) {
+        precedence.disputed(soft_within, ours, rival) == precedence.disputed(soft, ours, rival)
+      }
+    }
+  } by {
+    disputes_are_within_phases(slots, soft, ours, rival)
+  }
+
+  precedence.with_compatible(slots.all.size, firm_within, soft_within)
+}
+
+// Returns the slots in their final order. The edges have no loop, and each is within a phase.
+fn arrange(slots: Slots, edges: [Edge]) -> List<Size> {
   claim result.size == slots.all.size
   claim every slot in result { slot < slots.all.size }
   claim result.all_distinct(slot => slot)
@@ -137,7 +180,7 @@ fn arrange(slots: Slots, firm: [Edge], soft: [Edge]) -> List<Size> {
     }
   }
 
-  claim every edge in firm {
+  claim every edge in edges {
     every i, a in result {
       every j, b in result {
         if a == edge.earlier and b == edge.later and slots.is_within_phase(edge) { i < j }
@@ -145,14 +188,7 @@ fn arrange(slots: Slots, firm: [Edge], soft: [Edge]) -> List<Size> {
     }
   }
 
-  // The phases alone decide an edge between two of them, so it mustn't sway the order within one.
-  kept = precedence.with_compatible(
-    slots.all.size,
-    firm.filter(edge => slots.is_within_phase(edge)),
-    soft.filter(edge => slots.is_within_phase(edge)),
-  )
-
-  ranks = precedence.ranks(slots.all.size, kept)
+  ranks = precedence.ranks(slots.all.size, edges)
   var order = List<Size>.filled_by(slots.all.size, slot => slot)
   order.sort_by(slot => (slots.all[slot].phase, ranks[slot]))
   order

@@ -3,12 +3,30 @@
 part proofs/precedence
 
 import graph
+import ./ranking { Ranking }
 import ./reachability { Reachability }
 
 pub data Edge { earlier: Size, later: Size }
 
 pub spec fn Edge.holds_in(self, positions: [Size]) -> Bool {
   @earlier < positions.size and @later < positions.size and positions[@earlier] < positions[@later]
+}
+
+pub spec fn Edge.is_kept_by(self, ranking: Ranking) -> Bool {
+  ranking.of(@earlier) < ranking.of(@later)
+}
+
+pub spec fn are_kept_by(edges: [Edge], ranking: Ranking) -> Bool {
+  every edge in edges { edge.is_kept_by(ranking) }
+}
+
+// The edges that one of two rankings keeps and the other doesn't.
+pub spec fn disputed(edges: [Edge], ours: Ranking, rival: Ranking) -> [Edge] {
+  edges.filter(edge => edge.is_kept_by(ours) != edge.is_kept_by(rival))
+}
+
+pub spec fn wins_first_dispute(edges: [Edge], ours: Ranking, rival: Ranking) -> Bool {
+  if disputed(edges, ours, rival).first() is some(edge) { edge.is_kept_by(ours) } else { true }
 }
 
 // Returns each node's position in the order that respects every edge, and otherwise always takes
@@ -107,16 +125,41 @@ fn joins_up(edges: [Edge], indexes: [Int]) -> Bool {
 // were kept before it.
 pub fn with_compatible(node_count: Size, firm: [Edge], soft: [Edge]) -> List<Edge> {
   claim firm.is_prefix_of(result)
+  claim every edge in result { firm.has(edge) or soft.has(edge) }
+  claim every ours: Ranking {
+    every rival: Ranking {
+      if are_kept_by(result, ours) and are_kept_by(firm, rival) {
+        wins_first_dispute(soft, ours, rival)
+      }
+    }
+  }
 
   // A loop never leaves its strongly connected group, so only the edges within one need a search.
   groups = network_of(node_count, firm + soft).graph.strongly_connected_components().labels
   var contested = Reachability(node_count)
   for edge in firm {
+    invariant every rival: Ranking {
+      if are_kept_by(firm, rival) { contested.agrees_with(rival) }
+    }
+
     if groups[edge.earlier] == groups[edge.later] { contested.add(edge.earlier, edge.later) }
   }
 
   var kept = copy firm
-  for edge in soft {
+  for at, edge in soft {
+    invariant every rival: Ranking {
+      if are_kept_by(kept, rival) { contested.agrees_with(rival) }
+    }
+
+    invariant every ours: Ranking {
+      every rival: Ranking {
+        if are_kept_by(kept, ours) and are_kept_by(firm, rival) {
+          wins_first_dispute(soft[..at], ours, rival)
+            and (disputed(soft[..at], ours, rival).size > 0 or are_kept_by(kept, rival))
+        }
+      }
+    }
+
     if groups[edge.earlier] == groups[edge.later] {
       if contested.has_path(edge.later, edge.earlier) { continue }
       contested.add(edge.earlier, edge.later)

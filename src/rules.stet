@@ -1,7 +1,8 @@
 // The rules that a layout is proved to keep. They're stated in terms of what a user can read: the
 // order, each key's position and the dropped wishes.
 import ./layout { Layout }
-import ./requests { Request, Wish, is_registered, is_replaced, wishes_of }
+import ./ranking { Ranking }
+import ./requests { EntryWish, Request, Wish, is_registered, is_replaced, wishes_of }
 
 // Whether a wish holds, or asks nothing because an end is absent or the two keys share one place.
 pub spec fn is_respected(layout: Layout, owner: Text, wish: Wish) -> Bool {
@@ -39,6 +40,53 @@ pub spec fn listed_wishes_are_broken(layout: Layout) -> Bool {
 pub spec fn dropped_list_is_exact(requests: [Request], layout: Layout) -> Bool {
   layout.dropped
     == wishes_of(requests, :soft).filter(made => not is_respected(layout, made.owner, made.wish))
+}
+
+// Take any other order that keeps the phases and the firm wishes. Of the soft wishes that only one
+// of the two orders keeps, the one with the highest priority is kept by this one. So a dropped wish
+// could only be granted by breaking a phase, a firm wish or an earlier soft wish that holds now.
+pub spec fn no_wish_is_dropped_needlessly(requests: [Request], layout: Layout) -> Bool {
+  every rival: Ranking {
+    if is_allowed(requests, layout, rival)
+        and disputed(wishes_of(requests, :soft), layout, rival).first() is some(made) {
+      is_respected(layout, made.owner, made.wish)
+    }
+  }
+}
+
+pub spec fn disputed(wishes: [EntryWish], layout: Layout, rival: Ranking) -> [EntryWish] {
+  wishes.filter(
+    made => is_respected(layout, made.owner, made.wish)
+      != would_be_respected(layout, rival, made.owner, made.wish)
+  )
+}
+
+// A rival order moves the entry at each position of the layout to the rank of that position.
+pub spec fn would_be_respected(layout: Layout, rival: Ranking, owner: Text, wish: Wish) -> Bool {
+  own = layout.position(owner) else return true
+  other = layout.position(wish.target) else return true
+  if own == other { return owner != wish.target }
+  match wish.side {
+    :before => rival.of(own) < rival.of(other)
+    :after => rival.of(own) > rival.of(other)
+  }
+}
+
+pub spec fn is_allowed(requests: [Request], layout: Layout, rival: Ranking) -> Bool {
+  (every request in requests {
+    every wish in request.wishes {
+      wish.strength is :soft or would_be_respected(layout, rival, request.key, wish)
+    }
+  })
+    and every a in requests {
+      every b in requests {
+        if a.place is :phase(low) and b.place is :phase(high) and low < high {
+          layout.position(a.key) is some(a_at)
+            and layout.position(b.key) is some(b_at)
+            and rival.of(a_at) < rival.of(b_at)
+        }
+      }
+    }
 }
 
 // An entry that replaces nothing always has a place. A replacement has its target's, or none while

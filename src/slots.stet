@@ -18,6 +18,7 @@ pub type Slots { pub readonly all: List<Slot> = [], pub readonly by_key: Map<Tex
   claim every slot in @all {
     slot.line.keys.last() == slot.holder and slot.line.phase == slot.phase
   }
+  claim every index, slot in @all { @by_key.get(slot.line.keys[0]) == index }
   claim every key, slot in @by_key { @all[slot].line.keys.has(key) }
 
 // Maps each key that's to be replaced to the key of its replacement.

@@ -41,3 +41,145 @@ spec fn Constraint.is_firm_in(self, slots: Slots, requests: [Request]) -> Bool {
   slots.edge_for(@owner, @wish) == @edge
     and conflicts.is_firm_wish(requests, EntryWish { owner: @owner, wish: @wish })
 }
+
+spec fn keeps_phases(slots: Slots, ranking: Ranking) -> Bool {
+  every a, low in slots.all {
+    every b, high in slots.all {
+      if low.phase < high.phase { ranking.of(a) < ranking.of(b) }
+    }
+  }
+}
+
+spec fn beats_every_rival(slots: Slots, firm: [Edge], soft: [Edge], ours: Ranking) -> Bool {
+  every rival: Ranking {
+    if keeps_phases(slots, rival) and are_kept_by(firm, rival) {
+      wins_first_dispute(soft, ours, rival)
+    }
+  }
+}
+
+spec fn within_phases(slots: Slots, edges: [Edge]) -> [Edge] {
+  edges.filter(edge => slots.all.get(edge.earlier)?.phase == slots.all.get(edge.later)?.phase)
+}
+
+proof fn disputes_are_within_phases(slots: Slots, edges: [Edge], ours: Ranking, rival: Ranking) {
+  require keeps_phases(slots, ours), keeps_phases(slots, rival)
+  require every edge in edges {
+    edge.earlier < slots.all.size and edge.later < slots.all.size
+  }
+
+  claim precedence.disputed(within_phases(slots, edges), ours, rival)
+    == precedence.disputed(edges, ours, rival)
+
+  if edges.last() is some(last) {
+    prove edges == edges[..edges.size - 1] + [last]
+    disputes_are_within_phases(slots, edges[..edges.size - 1], ours, rival)
+  }
+}
+
+// The rival's rank for each slot, and not for each position.
+spec fn by_slot(layout: Layout, rival: Ranking) -> Ranking {
+  Ranking { ranks: layout.slot_positions.map(position => rival.of(position)) }
+}
+
+// All that `settle` knows by the time that it has a layout, and that `drops_are_needed` relies on.
+spec fn Layout.comes_from(
+  self,
+  requests: [Request],
+  firm: [Constraint],
+  soft: [Constraint],
+) -> Bool {
+  @slot_positions.all_distinct(position => position)
+    and (every slot in @slots.all { slot.line.is_in(requests) })
+    and (every each in firm { each.is_firm_in(@slots, requests) })
+    and (every each in soft { @slots.edge_for(each.owner, each.wish) == each.edge })
+    and as_written(soft) == awake(@slots, wishes_of(requests, :soft))
+}
+
+proof fn drops_are_needed(
+  requests: [Request],
+  layout: Layout,
+  firm: [Constraint],
+  soft: [Constraint],
+) {
+  spec ours = Ranking { ranks: layout.slot_positions }
+
+  require layout.comes_from(requests, firm, soft)
+  require beats_every_rival(
+    layout.slots,
+    firm.map(each => each.edge),
+    soft.map(each => each.edge),
+    ours,
+  )
+
+  claim rules.no_wish_is_dropped_needlessly(requests, layout)
+
+  prove every rival: Ranking {
+    if rules.is_allowed(requests, layout, rival)
+        and rules.disputed(wishes_of(requests, :soft), layout, rival).first() is some(made) {
+      rules.is_respected(layout, made.owner, made.wish)
+    }
+  } by {
+    allowed_rival_keeps_edges(requests, layout, firm, soft, rival)
+    only_awake_wishes_are_disputed(layout, wishes_of(requests, :soft), rival)
+    disputes_agree(layout, soft, rival)
+  }
+}
+
+proof fn allowed_rival_keeps_edges(
+  requests: [Request],
+  layout: Layout,
+  firm: [Constraint],
+  soft: [Constraint],
+  rival: Ranking,
+) {
+  require layout.comes_from(requests, firm, soft), rules.is_allowed(requests, layout, rival)
+  claim keeps_phases(layout.slots, by_slot(layout, rival))
+  claim are_kept_by(firm.map(each => each.edge), by_slot(layout, rival))
+
+  prove every each in firm { each.edge.is_kept_by(by_slot(layout, rival)) } by {
+    edge_stands_for_wish(layout, each, rival)
+  }
+}
+
+proof fn edge_stands_for_wish(layout: Layout, each: Constraint, rival: Ranking) {
+  require layout.slot_positions.all_distinct(position => position)
+  require layout.slots.edge_for(each.owner, each.wish) == each.edge
+  claim each.edge.is_kept_by(Ranking { ranks: layout.slot_positions })
+    == rules.is_respected(layout, each.owner, each.wish)
+  claim each.edge.is_kept_by(by_slot(layout, rival))
+    == rules.would_be_respected(layout, rival, each.owner, each.wish)
+}
+
+proof fn only_awake_wishes_are_disputed(layout: Layout, wishes: [EntryWish], rival: Ranking) {
+  claim rules.disputed(awake(layout.slots, wishes), layout, rival)
+    == rules.disputed(wishes, layout, rival)
+
+  if wishes.last() is some(last) {
+    prove layout.slots.edge_for(last.owner, last.wish) is not none
+      or (rules.is_respected(layout, last.owner, last.wish)
+        and rules.would_be_respected(layout, rival, last.owner, last.wish))
+    prove wishes == wishes[..wishes.size - 1] + [last]
+    only_awake_wishes_are_disputed(layout, wishes[..wishes.size - 1], rival)
+  }
+}
+
+proof fn disputes_agree(layout: Layout, soft: [Constraint], rival: Ranking) {
+  spec ours = Ranking { ranks: layout.slot_positions }
+  spec edges = precedence.disputed(soft.map(each => each.edge), ours, by_slot(layout, rival))
+  spec wishes = rules.disputed(as_written(soft), layout, rival)
+
+  require layout.slot_positions.all_distinct(position => position)
+  require every each in soft { layout.slots.edge_for(each.owner, each.wish) == each.edge }
+
+  claim edges.size == wishes.size
+  claim if edges.size > 0 {
+    edges[0].is_kept_by(ours) == rules.is_respected(layout, wishes[0].owner, wishes[0].wish)
+  }
+
+  if soft.last() is some(last) {
+    prove soft == soft[..soft.size - 1] + [last]
+    edge_stands_for_wish(layout, last, rival)
+    disputes_agree(layout, soft[..soft.size - 1], rival)
+  }
+}
