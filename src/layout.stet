@@ -5,7 +5,7 @@ import ./conflicts
 import ./precedence { Edge, are_kept_by, wins_first_dispute }
 import ./ranking { Ranking }
 import ./refusals { Link, Refusal }
-import ./requests { EntryWish, Request, Strength, Wish, have_different_keys, made_by, wishes_of }
+import ./requests { EntryWish, Request, Strength, Wish, are_sorted_by_key, made_by, wishes_of }
 import ./rules
 import ./slots { Slots }
 
@@ -33,7 +33,7 @@ fn Constraint.entry_wish(self) -> EntryWish { EntryWish { owner: @owner, wish: @
 
 // Ties are settled by the order of the requests, so the caller keeps them sorted by key.
 pub fn settle(requests: [Request]) -> Layout fails Refusal {
-  proved require have_different_keys(requests)
+  proved require are_sorted_by_key(requests)
   claim terminates
   claim if fails refusal { conflicts.is_real(requests, refusal) }
   claim if succeeds { conflicts.replacements_agree(requests) }
@@ -44,6 +44,7 @@ pub fn settle(requests: [Request]) -> Layout fails Refusal {
   claim if succeeds { rules.no_wish_is_dropped_needlessly(requests, result) }
   claim if succeeds { rules.places_are_given(requests, result) }
   claim if succeeds { rules.phases_are_in_order(requests, result) }
+  claim if succeeds { rules.keys_settle_ties(requests, result) }
   claim if succeeds { rules.order_has_no_extras(requests, result) }
   claim if succeeds { rules.order_loses_nothing(requests, result) }
 
@@ -69,6 +70,7 @@ pub fn settle(requests: [Request]) -> Layout fails Refusal {
   prove keeps_phases(layout.slots, ours)
   prove are_kept_by(kept, ours)
   proof drops_are_needed(requests, layout, firm, soft)
+  proof ties_go_by_key(requests, layout, kept)
   layout
 }
 
@@ -170,6 +172,10 @@ fn edges_to_keep(slots: Slots, firm: [Edge], soft: [Edge]) -> List<Edge> {
 
 // Returns the slots in their final order. The edges have no loop, and each is within a phase.
 fn arrange(slots: Slots, edges: [Edge]) -> List<Size> {
+  proved require every edge in edges {
+    edge.earlier < slots.all.size and edge.later < slots.all.size and slots.is_within_phase(edge)
+  }
+
   claim result.size == slots.all.size
   claim every slot in result { slot < slots.all.size }
   claim result.all_distinct(slot => slot)
@@ -188,9 +194,25 @@ fn arrange(slots: Slots, edges: [Edge]) -> List<Size> {
     }
   }
 
+  claim every j, low in result {
+    every i, high in result {
+      if i < j and low < high and slots.all[low].phase == slots.all[high].phase {
+        any edge in edges { edge.later == low and not result[..i].has(edge.earlier) }
+      }
+    }
+  }
+
   ranks = precedence.ranks(slots.all.size, edges)
   var order = List<Size>.filled_by(slots.all.size, slot => slot)
   order.sort_by(slot => (slots.all[slot].phase, ranks[slot]))
+  prove every j, later in order {
+    every i, earlier in order {
+      if i < j and slots.all[earlier].phase == slots.all[later].phase {
+        ranks[earlier] < ranks[later]
+      }
+    }
+  }
+
   order
 }
 

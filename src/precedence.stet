@@ -34,6 +34,14 @@ pub spec fn wins_first_dispute(edges: [Edge], ours: Ranking, rival: Ranking) -> 
 pub fn ranks(node_count: Size, edges: [Edge]) -> List<Size> {
   claim result.size == node_count
   claim every edge in edges { edge.holds_in(result) }
+  claim result.all_distinct(rank => rank)
+  claim every high in 0..node_count {
+    every low in 0..high {
+      if result[high] < result[low] {
+        any edge in edges { edge.later == low and result[edge.earlier] >= result[high] }
+      }
+    }
+  }
 
   var followers = List.filled(node_count, List<Size>())
   var blocker_counts = List.filled(node_count, 0)
@@ -47,6 +55,8 @@ pub fn ranks(node_count: Size, edges: [Edge]) -> List<Size> {
   var free = Heap<Size>(), placed = List<Size?>.filled(node_count, none)
   for node in 0..node_count {
     invariant every other in free.items() { other < node }
+    invariant is_heap(free.items(), is_lower)
+    invariant every other in 0..node { blocker_counts[other] != 0 or free.items().has(other) }
 
     if blocker_counts[node] == 0 { free.push(node, is_lower) }
   }
@@ -54,6 +64,9 @@ pub fn ranks(node_count: Size, edges: [Edge]) -> List<Size> {
   for rank in 0..node_count {
     invariant are_counted(edges, placed, blocker_counts, [])
     invariant are_in_order(edges, placed, rank)
+    invariant is_heap(free.items(), is_lower),
+      none_are_forgotten(free.items(), placed, blocker_counts)
+    invariant have_different_ranks(placed), lowest_went_first(edges, placed)
 
     // This is why no node is placed twice, which would overwrite its rank.
     invariant are_released_once(free.items(), placed, blocker_counts)
@@ -62,6 +75,8 @@ pub fn ranks(node_count: Size, edges: [Edge]) -> List<Size> {
     spec before = placed
     placed[node] = rank
     prove before[node] is none and blocker_counts[node] == 0
+    prove every low in 0..node { is_placed(before, low) or blocker_counts[low] != 0 }
+    proof placing_the_lowest(edges, before, node, rank)
     prove every other in 0..node_count {
       blocker_counts[other] == blockers(edges, placed, other) + followers[node].count_of(other)
     } by {
@@ -70,6 +85,8 @@ pub fn ranks(node_count: Size, edges: [Edge]) -> List<Size> {
 
     for at, follower in followers[node] {
       invariant are_counted(edges, placed, blocker_counts, followers[node][at..])
+      invariant is_heap(free.items(), is_lower),
+        none_are_forgotten(free.items(), placed, blocker_counts)
       invariant are_released_once(free.items(), placed, blocker_counts)
 
       blocker_counts[follower] -= 1

@@ -41,6 +41,12 @@ pub spec fn have_different_keys(requests: [Request]) -> Bool {
   }
 }
 
+pub spec fn are_sorted_by_key(requests: [Request]) -> Bool {
+  every j in 0..requests.size {
+    every i in 0..j { requests[i].key < requests[j].key }
+  }
+}
+
 pub spec fn is_registered(requests: [Request], key: Text) -> Bool {
   any request in requests { request.key == key }
 }

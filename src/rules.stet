@@ -113,6 +113,35 @@ pub spec fn phases_are_in_order(requests: [Request], layout: Layout) -> Bool {
   }
 }
 
+// Within a phase, an entry only comes after one with a higher key if it wasn't free to go sooner.
+// A place that a replacement holds takes its turn by the original's key.
+pub spec fn keys_settle_ties(requests: [Request], layout: Layout) -> Bool {
+  every low in requests {
+    every high in requests {
+      if low.key < high.key
+          and low.place is :phase(_)
+          and low.place == high.place
+          and layout.position(low.key) is some(low_at)
+          and layout.position(high.key) is some(high_at)
+          and high_at < low_at {
+        any request in requests {
+          any wish in request.wishes { holds_back(layout, request.key, wish, high_at, low_at) }
+        }
+      }
+    }
+  }
+}
+
+// Whether a wish holds, and makes the entry at `at` wait for one that isn't ahead of `turn`.
+pub spec fn holds_back(layout: Layout, owner: Text, wish: Wish, turn: Int, at: Int) -> Bool {
+  own = layout.position(owner) else return false
+  other = layout.position(wish.target) else return false
+  match wish.side {
+    :before => other == at and turn <= own < at
+    :after => own == at and turn <= other < at
+  }
+}
+
 // The order has only registered entries that nothing replaces, and has each at its one position.
 pub spec fn order_has_no_extras(requests: [Request], layout: Layout) -> Bool {
   every at, key in layout.order {

@@ -36,6 +36,7 @@ pub fn Slots.of(requests: [Request]) -> Slots fails Refusal {
   }
 
   claim if succeeds { conflicts.replacements_agree(requests) }
+  claim if succeeds { result.are_in_order_of(requests) }
   claim if succeeds { result.keeps_originals_apart(requests) }
   claim if succeeds {
     every key, slot in result.by_key {
@@ -62,6 +63,7 @@ pub fn Slots.of(requests: [Request]) -> Slots fails Refusal {
 
     // Each original gets a new slot, and `add` leaves the earlier ones alone.
     invariant slots.keeps_originals_apart(requests[..at])
+    invariant slots.are_in_order_of(requests[..at])
 
     if request.place is :phase(phase) { slots.add(request.key, phase, successors) }
   }
@@ -194,6 +196,18 @@ pub spec fn Slots.keeps_originals_apart(self, requests: [Request]) -> Bool {
     every b in requests {
       if a.place is :phase(_) and b.place is :phase(_) and a.key != b.key {
         @by_key.get(a.key) != @by_key.get(b.key)
+      }
+    }
+  }
+}
+
+pub spec fn Slots.are_in_order_of(self, requests: [Request]) -> Bool {
+  every j in 0..requests.size {
+    every i in 0..j {
+      if requests[i].place is :phase(_) and requests[j].place is :phase(_) {
+        @by_key.get(requests[i].key) is some(a)
+          and @by_key.get(requests[j].key) is some(b)
+          and a < b
       }
     }
   }

@@ -183,3 +183,32 @@ proof fn disputes_agree(layout: Layout, soft: [Constraint], rival: Ranking) {
     disputes_agree(layout, soft[..soft.size - 1], rival)
   }
 }
+
+// A slot only comes after a higher one of its phase if an edge holds it back.
+spec fn lowest_slots_go_first(slots: Slots, positions: [Size], edges: [Edge]) -> Bool {
+  positions.size == slots.all.size and every high in 0..positions.size {
+    every low in 0..high {
+      if slots.all[low].phase == slots.all[high].phase and positions[high] < positions[low] {
+        any edge in edges {
+          edge.later == low
+            and edge.holds_in(positions)
+            and positions[edge.earlier] >= positions[high]
+        }
+      }
+    }
+  }
+}
+
+spec fn is_wished_for(slots: Slots, requests: [Request], edge: Edge) -> Bool {
+  any request in requests {
+    any wish in request.wishes { slots.edge_for(request.key, wish) == edge }
+  }
+}
+
+proof fn ties_go_by_key(requests: [Request], layout: Layout, kept: [Edge]) {
+  require are_sorted_by_key(requests), layout.slots.are_in_order_of(requests)
+  require every request in requests { layout.slots.gives_place(request) }
+  require every edge in kept { is_wished_for(layout.slots, requests, edge) }
+  require lowest_slots_go_first(layout.slots, layout.slot_positions, kept)
+  claim rules.keys_settle_ties(requests, layout)
+}

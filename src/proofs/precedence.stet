@@ -62,3 +62,42 @@ proof fn placing_unblocks(edges: [Edge], before: [Size?], after: [Size?], node: 
   claim blockers(edges, before, other)
     == blockers(edges, after, other) + edges_between(edges, node, other)
 }
+
+// A node that nothing blocks is free, or has been placed.
+spec fn none_are_forgotten(free: [Size], placed: [Size?], counts: [Int]) -> Bool {
+  every node in 0..counts.size {
+    counts[node] != 0 or is_placed(placed, node) or free.count_of(node) > 0
+  }
+}
+
+spec fn have_different_ranks(placed: [Size?]) -> Bool {
+  every b in 0..placed.size {
+    every a in 0..b { placed[a] is none or placed[a] != placed[b] }
+  }
+}
+
+spec fn was_waiting(placed: [Size?], node: Int, rank: Int) -> Bool {
+  not (is_placed(placed, node) and placed[node] is some(own) and own < rank)
+}
+
+// When a node was placed, each lower one that was still waiting was blocked by another that was.
+spec fn lowest_went_first(edges: [Edge], placed: [Size?]) -> Bool {
+  opaque
+
+  every high in 0..placed.size {
+    every low in 0..high {
+      if placed[high] is some(rank) and was_waiting(placed, low, rank) {
+        any edge in edges {
+          edge.later == low and was_waiting(placed, edge.earlier, rank)
+        }
+      }
+    }
+  }
+}
+
+proof fn placing_the_lowest(edges: [Edge], placed: [Size?], node: Size, rank: Size) {
+  require node < placed.size, placed[node] is none, are_in_order(edges, placed, rank)
+  require every low in 0..node { is_placed(placed, low) or blockers(edges, placed, low) != 0 }
+  require lowest_went_first(edges, placed)
+  claim lowest_went_first(edges, placed.with_item_at(node, rank))
+}
