@@ -53,6 +53,7 @@ pub type Registry<Value: Owned> {
   claim rules.dropped_list_is_exact(@requests, @layout)
   claim rules.no_wish_is_dropped_needlessly(@requests, @layout)
   claim rules.places_are_given(@requests, @layout)
+  claim rules.absent_keys_have_no_place(@requests, @layout)
   claim rules.phases_are_in_order(@requests, @layout)
   claim rules.keys_settle_ties(@requests, @layout)
   claim rules.order_has_no_extras(@requests, @layout)

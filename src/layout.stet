@@ -43,6 +43,7 @@ pub fn settle(requests: [Request]) -> Layout fails Refusal {
   claim if succeeds { rules.dropped_list_is_exact(requests, result) }
   claim if succeeds { rules.no_wish_is_dropped_needlessly(requests, result) }
   claim if succeeds { rules.places_are_given(requests, result) }
+  claim if succeeds { rules.absent_keys_have_no_place(requests, result) }
   claim if succeeds { rules.phases_are_in_order(requests, result) }
   claim if succeeds { rules.keys_settle_ties(requests, result) }
   claim if succeeds { rules.order_has_no_extras(requests, result) }

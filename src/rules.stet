@@ -100,6 +100,11 @@ pub spec fn places_are_given(requests: [Request], layout: Layout) -> Bool {
   }
 }
 
+// So a replacement whose target is absent has no place either, and wishes about both lie dormant.
+pub spec fn absent_keys_have_no_place(requests: [Request], layout: Layout) -> Bool {
+  every key: Text { is_registered(requests, key) or layout.position(key) is none }
+}
+
 // No two entries that replace nothing share a place, and one in a lower phase comes first.
 pub spec fn phases_are_in_order(requests: [Request], layout: Layout) -> Bool {
   every a in requests {
