@@ -1,0 +1,54 @@
+// The proofs cover every call that returns or is refused, but not that a call doesn't panic. These
+// tests look for a panic in registries that are far too large for the model.
+import random { Rng }
+import registry { Entry, Wish }
+import ./helpers { entry, registry_of }
+
+// Entries whose firm wishes all agree with the order that they're returned in, and whose soft
+// wishes are random.
+fn tangle(edit rng: Rng) -> List<Entry<Text>> {
+  var keys = List.filled_by(20 + rng.below(200), number => "{number}")
+  rng.shuffle(edit keys)
+  phase_size = 10 + rng.below(keys.size)
+  reach = 2 + rng.below(keys.size)
+
+  var entries = List<Entry<Text>>()
+  for at, key in keys {
+    var wishes = List<Wish>()
+    for _ in 0..rng.below(5) {
+      other = (at + rng.below(2 * reach) - reach).floor_mod(keys.size)
+      wish = if other < at { Wish.after(keys[other]) } else { Wish.before(keys[other]) }
+      wishes.push(match rng.below(3) {
+        0 if other != at => wish
+        1 => Wish.after(keys[other]).if_possible()
+        else => Wish.before(keys[other]).if_possible()
+      })
+    }
+
+    entries.push(entry(key, wishes, at / phase_size))
+  }
+
+  entries
+}
+
+test "a tangle of soft wishes is accepted if the firm ones can hold" {
+  var rng = random.new(u64(each(0..200))), menu = registry_of([])
+  entries = tangle(edit rng)
+  menu.insert_all(entries)
+  expect menu.order().sorted() == entries.map(each => each.key).sorted()
+}
+
+test "a loop is found in a tangle, and has no entry twice" {
+  var rng = random.new(u64(each(0..200))), menu = registry_of([])
+  var entries = tangle(edit rng)
+
+  // A ring of firm wishes, which the others may cut short. In one phase, it takes a search.
+  for edit each in entries { each.place = :phase(0) }
+  ring_size = 2 + rng.below(entries.size - 1)
+  for at in 0..ring_size {
+    entries[at].wishes.push(Wish.before(entries[(at + 1) % ring_size].key))
+  }
+
+  expect menu.insert_all(entries) fails :firm_loop(links)
+    and Set.of(links.map(link => link.earlier)).size == links.size
+}
