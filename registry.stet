@@ -112,11 +112,7 @@ fn store<Value: Owned>(edit values: Map<Text, Value>, take entries: List<Entry<V
     values.has(key) == ((old values).has(key) or (old entries).any(entry => entry.key == key))
   }
 
-  for at, entry in take entries {
-    invariant stores_values(old values, (old entries)[..at], values)
-
-    values[entry.key] = take entry.value
-  }
+  for entry in take entries { values[entry.key] = take entry.value }
 }
 
 // Each new key has the value that came with it, and each old key still has its own.

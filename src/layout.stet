@@ -68,7 +68,6 @@ pub fn settle(requests: [Request]) -> Layout fails Refusal {
 
   proof broken_edges_are_broken_wishes(layout, wishes_of(requests, :soft), soft)
   spec ours = Ranking { ranks: layout.slot_positions }
-  prove keeps_phases(layout.slots, ours)
   prove are_kept_by(kept, ours)
   proof drops_are_needed(requests, layout, firm, soft)
   proof ties_go_by_key(requests, layout, kept)
@@ -153,11 +152,7 @@ fn edges_to_keep(slots: Slots, firm: [Edge], soft: [Edge]) -> List<Edge> {
 
   firm_within = firm.filter(edge => slots.is_within_phase(edge))
   soft_within = soft.filter(edge => slots.is_within_phase(edge))
-  prove every edge in soft {
-    edge.earlier < slots.all.size and edge.later < slots.all.size
-  }
 
-  prove soft_within == within_phases(slots, soft)
   prove every ours: Ranking {
     every rival: Ranking {
       if keeps_phases(slots, ours) and keeps_phases(slots, rival) {
@@ -206,14 +201,6 @@ fn arrange(slots: Slots, edges: [Edge]) -> List<Size> {
   ranks = precedence.ranks(slots.all.size, edges)
   var order = List<Size>.filled_by(slots.all.size, slot => slot)
   order.sort_by(slot => (slots.all[slot].phase, ranks[slot]))
-  prove every j, later in order {
-    every i, earlier in order {
-      if i < j and slots.all[earlier].phase == slots.all[later].phase {
-        ranks[earlier] < ranks[later]
-      }
-    }
-  }
-
   order
 }
 

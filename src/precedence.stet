@@ -66,7 +66,9 @@ pub fn ranks(node_count: Size, edges: [Edge]) -> List<Size> {
     invariant are_in_order(edges, placed, rank)
     invariant is_heap(free.items(), is_lower),
       none_are_forgotten(free.items(), placed, blocker_counts)
-    invariant have_different_ranks(placed), lowest_went_first(edges, placed)
+
+    // This is why ties go to the lowest node: the heap has every free one, and gives its lowest.
+    invariant lowest_went_first(edges, placed)
 
     // This is why no node is placed twice, which would overwrite its rank.
     invariant are_released_once(free.items(), placed, blocker_counts)
@@ -75,7 +77,6 @@ pub fn ranks(node_count: Size, edges: [Edge]) -> List<Size> {
     spec before = placed
     placed[node] = rank
     prove before[node] is none and blocker_counts[node] == 0
-    prove every low in 0..node { is_placed(before, low) or blocker_counts[low] != 0 }
     proof placing_the_lowest(edges, before, node, rank)
     prove every other in 0..node_count {
       blocker_counts[other] == blockers(edges, placed, other) + followers[node].count_of(other)
@@ -155,10 +156,6 @@ pub fn with_compatible(node_count: Size, firm: [Edge], soft: [Edge]) -> List<Edg
   groups = network_of(node_count, firm + soft).graph.strongly_connected_components().labels
   var contested = Reachability(node_count)
   for edge in firm {
-    invariant every rival: Ranking {
-      if are_kept_by(firm, rival) { contested.agrees_with(rival) }
-    }
-
     if groups[edge.earlier] == groups[edge.later] { contested.add(edge.earlier, edge.later) }
   }
 

@@ -138,7 +138,6 @@ fn find_replacement_loop(successors: Successors) -> List<Text>? {
 
   var unvisited = copy successors
   for start, _ in successors {
-    invariant every key, successor in unvisited { successors.get(key) == successor }
     invariant every keys: List<Text> {
       if is_loop_of(successors, keys) {
         every key in keys { unvisited.has(key) and _rest.has(key) }
@@ -149,7 +148,6 @@ fn find_replacement_loop(successors: Successors) -> List<Text>? {
     while unvisited.swap_remove(line[line.size - 1]) is some(successor) {
       decreases unvisited.size
       invariant every key, next in unvisited { successors.get(key) == next }
-      invariant follow_each_other(successors, line), line[0] == start
       invariant every keys: List<Text> {
         if is_loop_of(successors, keys) {
           walk_will_find(keys, unvisited, start, line[line.size - 1])

@@ -73,14 +73,6 @@ proof fn line_shares_position(all: [Request], layout: Layout, given: [Request], 
   require rules.places_are_given(all, layout), is_among(given, all), line.is_in(given)
   claim layout.position(line.keys[0]) is not none
   claim every key in line.keys { layout.position(key) == layout.position(line.keys[0]) }
-
-  prove every at in 1..line.keys.size {
-    layout.position(line.keys[at]) == layout.position(line.keys[at - 1])
-  }
-
-  prove every at in 0..line.keys.size {
-    layout.position(line.keys[at]) == layout.position(line.keys[0])
-  }
 }
 
 proof fn original_has_one_line(all: [Request], given: [Request], a: Line, b: Line) {
@@ -89,12 +81,4 @@ proof fn original_has_one_line(all: [Request], given: [Request], a: Line, b: Lin
   claim a.keys.last() == b.keys.last()
 
   prove every at in 0..min(a.keys.size, b.keys.size) { a.keys[at] == b.keys[at] }
-
-  if a.keys.size < b.keys.size {
-    prove replaces(given, b.keys[a.keys.size], a.keys[a.keys.size - 1])
-  }
-
-  if b.keys.size < a.keys.size {
-    prove replaces(given, a.keys[b.keys.size], b.keys[b.keys.size - 1])
-  }
 }

@@ -29,12 +29,7 @@ proof fn only_awake_wishes_break(layout: Layout, wishes: [EntryWish]) {
       .filter(made => not rules.is_respected(layout, made.owner, made.wish))
     == wishes.filter(made => not rules.is_respected(layout, made.owner, made.wish))
 
-  if wishes.last() is some(last) {
-    prove layout.slots.edge_for(last.owner, last.wish) is not none
-      or rules.is_respected(layout, last.owner, last.wish)
-    prove wishes == wishes[..wishes.size - 1] + [last]
-    only_awake_wishes_break(layout, wishes[..wishes.size - 1])
-  }
+  if wishes.last() is some(last) { only_awake_wishes_break(layout, wishes[..wishes.size - 1]) }
 }
 
 spec fn Constraint.is_firm_in(self, slots: Slots, requests: [Request]) -> Bool {
@@ -72,7 +67,6 @@ proof fn disputes_are_within_phases(slots: Slots, edges: [Edge], ours: Ranking, 
     == precedence.disputed(edges, ours, rival)
 
   if edges.last() is some(last) {
-    prove edges == edges[..edges.size - 1] + [last]
     disputes_are_within_phases(slots, edges[..edges.size - 1], ours, rival)
   }
 }
@@ -137,9 +131,7 @@ proof fn allowed_rival_keeps_edges(
   claim keeps_phases(layout.slots, by_slot(layout, rival))
   claim are_kept_by(firm.map(each => each.edge), by_slot(layout, rival))
 
-  prove every each in firm { each.edge.is_kept_by(by_slot(layout, rival)) } by {
-    edge_stands_for_wish(layout, each, rival)
-  }
+  prove every each in firm { each.edge.is_kept_by(by_slot(layout, rival)) }
 }
 
 proof fn edge_stands_for_wish(layout: Layout, each: Constraint, rival: Ranking) {
@@ -156,10 +148,6 @@ proof fn only_awake_wishes_are_disputed(layout: Layout, wishes: [EntryWish], riv
     == rules.disputed(wishes, layout, rival)
 
   if wishes.last() is some(last) {
-    prove layout.slots.edge_for(last.owner, last.wish) is not none
-      or (rules.is_respected(layout, last.owner, last.wish)
-        and rules.would_be_respected(layout, rival, last.owner, last.wish))
-    prove wishes == wishes[..wishes.size - 1] + [last]
     only_awake_wishes_are_disputed(layout, wishes[..wishes.size - 1], rival)
   }
 }
@@ -178,7 +166,6 @@ proof fn disputes_agree(layout: Layout, soft: [Constraint], rival: Ranking) {
   }
 
   if soft.last() is some(last) {
-    prove soft == soft[..soft.size - 1] + [last]
     edge_stands_for_wish(layout, last, rival)
     disputes_agree(layout, soft[..soft.size - 1], rival)
   }

@@ -70,12 +70,6 @@ spec fn none_are_forgotten(free: [Size], placed: [Size?], counts: [Int]) -> Bool
   }
 }
 
-spec fn have_different_ranks(placed: [Size?]) -> Bool {
-  every b in 0..placed.size {
-    every a in 0..b { placed[a] is none or placed[a] != placed[b] }
-  }
-}
-
 spec fn was_waiting(placed: [Size?], node: Int, rank: Int) -> Bool {
   not (is_placed(placed, node) and placed[node] is some(own) and own < rank)
 }

@@ -99,12 +99,4 @@ spec fn walk_will_find(keys: [Text], unvisited: Successors, start: Text, latest:
 proof fn loop_is_closed(successors: Successors, keys: [Text]) {
   require never_merge(successors), is_loop_of(successors, keys)
   claim is_closed(successors, keys)
-
-  prove every at in 0..keys.size {
-    successors.get(keys[at]) == keys[if at + 1 == keys.size { 0 } else { at + 1 }]
-  }
-
-  prove every at in 0..keys.size {
-    successors.get(keys[if at == 0 { keys.size - 1 } else { at - 1 }]) == keys[at]
-  }
 }
