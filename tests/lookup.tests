@@ -1,4 +1,4 @@
-import ./helpers { entry, order_of, refusal_of, registry_of }
+import ./helpers { entry, order_of, refusal_of, registry_of, replacement }
 
 test "an empty registry has nothing in it" {
   menu = registry_of([])
@@ -32,6 +32,13 @@ test "a value can be edited in place" {
   var menu = registry_of([entry("save")])
   if edit menu.get("save") is some(label) { label.add(" ALL") }
   expect menu.get("save") == "SAVE ALL"
+}
+
+test "an edit reaches only the entry that's found, and outlasts later insertions" {
+  var menu = registry_of([entry("open"), entry("save"), replacement("sync", "save")])
+  if edit menu.get("save") is some(label) { label.add(" ALL") }
+  menu.insert(entry("quit"))
+  expect menu.iter().map(((_, value)) => "{value}") == ["OPEN", "QUIT", "SYNC ALL"]
 }
 
 test "a key can't be registered twice" {
