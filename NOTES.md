@@ -27,6 +27,8 @@
 - The wishes of a waiting replacement, and those aimed at it, lie dormant with it.
 - The key of a replaced or waiting entry is still taken.
 - Rival replacements and loops of replacements are refused at once, even while they'd be waiting.
+- A batch with several conflicts is refused for just one. Of three or more rivals, the two with the
+  lowest keys are shown.
 - A dropped wish, or one in a loop, is shown as it was written, even if it names a replaced key. The
   two ends of a loop's link are the entries that hold those places now.
 - Keys are compared byte for byte, and any text is a key. Entries can't be removed.

@@ -55,20 +55,43 @@ demo/main.stet is a longer program, which also handles a refusal.
 Lookups take constant time, and iteration does no sorting. Each insertion settles the whole order again, so give thousands of entries to `insert_all`. In bench/main.stet, 1,000 entries take about 60 ms one at a time and 5,000 under 2 s, while a batch of 100,000 takes 60 ms. Each soft wish that's caught up in a conflict also costs a search: 10,000 entries with three random soft wishes each take 0.2 s to settle, and 100,000 take 15 s.
 
 ## What's proved
-The claims are in registry.stet and src/rules.stet. They're checked for registries of Ints, but the code that settles the order never sees a value.
+The claims are in registry.stet and laws.stet, and src/rules.stet and src/conflicts.stet define their terms.
+
+**The order**
 - Every firm wish between present entries holds, including inherited ones, and a lower phase comes first.
+- Within a phase, an entry only comes after one with a higher key if a wish between present entries held it back. So a dormant wish moves nothing.
 - Two registries with the same entries have the same order and dropped wishes, however those entries arrived.
-- A replacement has its target's position, or none while the target has none.
+- A replacement has its target's position, or none while the target has none. A key that was never registered has none.
 - The order has each entry exactly once, apart from those that are replaced or waiting, and has nothing else.
-- Every wish that the order breaks is listed as dropped, and every listed wish is broken.
+
+**Soft wishes**
+- The dropped list is exactly the soft wishes that were made and that the order breaks, in order of priority.
+- None is dropped needlessly. Any order that granted one would break a phase, a firm wish, or a soft wish of higher priority that holds now.
+
+**Refusals**
+- Entries are refused only for the conflict that's shown: the key really is there twice, both rivals replace that target, or the replacements form that loop.
+- Each link of a firm loop is between present entries, and gives either their real phases or a firm wish that was made about them. That the links join up is checked on every such refusal, and not proved of the search.
+- A registry never holds entries that conflict, and entries that are accepted in one order are never refused in another, or in other batches.
 - A refusal changes nothing, and settling the order always ends.
 
-## What's only tested
-These are compared with a model that tries every possible order, on thousands of small registries:
-- An entry is refused exactly when there's a conflict, and the loop or conflict that's shown is real.
-- Entries that are accepted in one order of arrival are accepted in any.
-- No soft wish is dropped needlessly, priorities and ties go as described, and dormant wishes move nothing.
-- An entry's key, place and wishes reach the proved code as they were given.
-- `get`, `resolve`, `iter` and `waiting_replacements` return the right values and keys.
+**Lookups**
+- An insertion keeps each entry's key, place, wishes and value as they were given, and leaves the other values alone.
+- `resolve` and `get` return the key and the value of the entry at the key's position, or none if it has no position.
+- `iter` visits exactly the keys of the order, each with the value that `get` finds.
+- `waiting_replacements` lists exactly the registered keys that have no position, sorted.
 
-Indexes are checked at run time, and so is the fact that the wishes that were kept form no loop. A bug there would be a panic.
+**Where the proofs stop.** They cover calls that return or are refused, and don't rule out a panic. Those about values are checked for registries of Ints, but the code never looks inside a value.
+
+## What's checked at run time
+A bug in one of these would be a panic, and not a wrong order or a wrong refusal:
+- The wishes that were kept form no loop. That rests on the `graph` package's search for loops, and on src/reachability.stet missing no path.
+- The links of a firm loop, which `graph` finds, join up.
+- Indexes are in range, and there are at most 2^30 entries and as many wishes, which is `graph`'s limit.
+
+## What's only tested
+- No call panics. That's tried on thousands of small registries, on tangles of up to about 200 entries, and on chains of 20,000.
+- A firm loop names no entry twice and leaves out detours, and the rivals that are shown are the two with the lowest keys.
+- `Wish.before`, `Wish.after` and `if_possible` build the wishes that they name, and refusals and wishes print as the right sentences.
+- An edit through `get` reaches that value and no other.
+
+Single insertions and batches are also compared with a model that tries every possible order, on awkward keys and phases. It shares no logic with the code or the claims.
