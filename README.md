@@ -80,7 +80,7 @@ The claims are in registry.stet and laws.stet, and src/rules.stet and src/confli
 - `iter` visits exactly the keys of the order, each with the value that `get` finds.
 - `waiting_replacements` lists exactly the registered keys that have no position, sorted.
 
-**Where the proofs stop.** They cover calls that return or are refused, and don't rule out a panic. Those about values are checked for registries of Ints, but the code never looks inside a value.
+**Where the proofs stop.** They cover calls that return or are refused, and don't rule out a panic. They are checked for registries of Ints, but the code never looks inside a value.
 
 ## What's checked at run time
 A bug in one of these would be a panic, and not a wrong order or a wrong refusal:
