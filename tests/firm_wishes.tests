@@ -80,3 +80,13 @@ test "the loop that's shown leaves out detours and bystanders" {
   expect menu.insert(entry("e", [Wish.before("b")])) fails :firm_loop(links)
     and links.map(link => link.earlier) == ["b", "c", "e"]
 }
+
+test "a detour is left out even if the loop's first wish leads into it" {
+  var menu = registry_of([
+    entry("auth", [Wish.before("cache"), Wish.before("page")]),
+    entry("cache", [Wish.before("page")]),
+  ])
+
+  expect menu.insert(entry("page", [Wish.before("auth")])) fails :firm_loop(links)
+    and links.map(link => link.earlier) == ["auth", "page"]
+}
