@@ -21,6 +21,7 @@ fn expect_real_conflict(model: Model, refusal: Refusal) {
       expect not links.is_empty() and links.all(link => is_forced(model, link))
       expect Set.of(links.map(link => link.earlier)).size == links.size
       for at, link in links { expect link.later == links[(at + 1) % links.size].earlier }
+      expect model.shortcuts(links) == []
     }
     :rival_replacements(Rivals { target, first, second }) => {
       rivals = model.entries.filter(each => each.place == :instead_of(target))
@@ -82,6 +83,18 @@ test "each batch agrees with the model, or shows a real conflict and adds nothin
 
     expect_agreement(menu, model, draws.keys)
   }
+}
+
+// Most of the loops that the tests above meet are too short to have a detour.
+test "a loop among many firm wishes is real, and has no detour" {
+  var draws = Draws(each(0..1_000), 12), menu = Registry<Text>.new()
+  model = Model { entries: draws.knot() }
+  menu.insert_all(model.entries) catch refusal {
+    expect refusal is :firm_loop(_)
+    expect_real_conflict(model, refusal)
+  }
+
+  expect menu.order().is_empty()
 }
 
 test "entries that are accepted in one order are accepted in any, with the same result" {

@@ -66,3 +66,27 @@ pub fn Draws.entries(edit self) -> List<Entry<Text>> {
   @rng.shuffle(edit entries)
   entries
 }
+
+// A ring of firm wishes in one phase, with more wishes across it. The keys that the ring has no
+// room for are replacements, and either end of a wish may be the one that makes it.
+pub fn Draws.knot(edit self) -> List<Entry<Text>> {
+  ring_size = 3 + @rng.below(@keys.size - 2)
+  var entries = @keys.map(key => Entry { key, value: key })
+  for at in ring_size..entries.size { entries[at].place = :instead_of(@keys[at - ring_size]) }
+
+  var pairs = List.filled_by(ring_size, at => (at, (at + 1) % ring_size))
+  for _ in 0..@rng.below(ring_size) {
+    pairs.push((@rng.below(entries.size), @rng.below(entries.size)))
+  }
+
+  @rng.shuffle(edit pairs)
+  for (earlier, later) in pairs {
+    if @rng.below(2) == 0 {
+      entries[earlier].wishes.push(Wish.before(@keys[later]))
+    } else {
+      entries[later].wishes.push(Wish.after(@keys[earlier]))
+    }
+  }
+
+  entries
+}

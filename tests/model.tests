@@ -1,5 +1,5 @@
 // A slow model of the rules, which tries every possible order. It shares no logic with the package.
-import registry { Entry, EntryWish, Strength }
+import registry { Entry, EntryWish, Link, Strength }
 
 pub data Model { entries: List<Entry<Text>> }
 pub data Outcome { order: List<Text>, dropped: List<EntryWish> }
@@ -75,6 +75,16 @@ pub fn Model.ends(self, made: EntryWish) -> (Text, Text)? {
   other = try @holder(made.wish.target)
   if own == other and made.owner != made.wish.target { return none }
   if made.wish.side is :before { (own, other) } else { (other, own) }
+}
+
+// Returns the firm wishes that lead from one entry of a loop to another, but not to the next. Each
+// of them makes a smaller loop, so the entries that it skips are a detour.
+pub fn Model.shortcuts(self, links: [Link]) -> List<EntryWish> {
+  next = Map.of(links, link => (link.earlier, link.later))
+  @wishes(:firm).filter(made => {
+    (first, second) = @ends(made) else return false
+    first != second and next.has(first) and next.has(second) and next[first] != second
+  })
 }
 
 fn Model.allows(self, wish: EntryWish, order: [Text]) -> Bool {

@@ -1,8 +1,9 @@
 // The proofs cover every call that returns or is refused, but not that a call doesn't panic. These
-// tests look for a panic in registries that are far too large for the model.
+// tests look for a panic in registries that are far too large for the model to order.
 import random { Rng }
 import registry { Entry, Wish }
 import ./helpers { entry, registry_of }
+import ./model { Model }
 
 // Entries whose firm wishes all agree with the order that they're returned in, and whose soft
 // wishes are random.
@@ -38,7 +39,7 @@ test "a tangle of soft wishes is accepted if the firm ones can hold" {
   expect menu.order().sorted() == entries.map(each => each.key).sorted()
 }
 
-test "a loop is found in a tangle, and has no entry twice" {
+test "a loop is found in a tangle, and has no detour and no entry twice" {
   var rng = random.new(u64(each(0..200))), menu = registry_of([])
   var entries = tangle(edit rng)
 
@@ -51,4 +52,5 @@ test "a loop is found in a tangle, and has no entry twice" {
 
   expect menu.insert_all(entries) fails :firm_loop(links)
     and Set.of(links.map(link => link.earlier)).size == links.size
+    and Model { entries }.shortcuts(links).is_empty()
 }
