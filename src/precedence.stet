@@ -100,8 +100,7 @@ pub fn ranks(node_count: Size, edges: [Edge]) -> List<Size> {
 
 fn is_lower(a: Size, b: Size) -> Bool { a < b }
 
-// Finds the first edge that's on a loop, and returns a shortest loop that starts with it, as
-// indexes into `edges`.
+// Returns a loop that no other edge cuts short, as indexes into `edges`.
 pub fn find_loop(node_count: Size, edges: [Edge]) -> List<Int>? {
   claim if result is some(indexes) { is_loop(edges, indexes) }
 
@@ -111,12 +110,32 @@ pub fn find_loop(node_count: Size, edges: [Edge]) -> List<Int>? {
   costs = List.filled(edges.size, u32(1))
   way_back = network.shortest_path(edges[first].later, edges[first].earlier, costs)
     else panic("the nodes of a group all reach each other")
-  indexes = [first] + way_back.edges.map(index => Int(index))
+  indexes = tightest_loop(edges, way_back)
 
   // The graph package doesn't claim that its paths join up, so this checks that one does.
   if not joins_up(edges, indexes) { panic("the way back leads to the first edge") }
   indexes
 }
+
+// Finds the edge that leads back over the fewest steps of a shortest path, and returns it followed
+// by those steps. No edge can skip ahead among them, since the path would have taken it.
+fn tightest_loop(edges: [Edge], path: graph.ShortestPath) -> List<Int> {
+  var steps_to = Map<Int, Int>()
+  for step, node in path.nodes { steps_to[Int(node)] = step }
+
+  var back_edges = List<BackEdge>()
+  for index, edge in edges {
+    start = steps_to.get(edge.later) else continue
+    end = steps_to.get(edge.earlier) else continue
+    if start <= end { back_edges.push(BackEdge { index, start, end }) }
+  }
+
+  tightest = back_edges.min_by(each => each.end - each.start) else panic("an edge closes the path")
+  [tightest.index] + path.edges[tightest.start..tightest.end].map(index => Int(index))
+}
+
+// An edge that leads from the end of a stretch of a path back to its start.
+data BackEdge { index: Int, start: Int, end: Int }
 
 pub spec fn is_loop(edges: [Edge], indexes: [Int]) -> Bool {
   indexes.size > 0
