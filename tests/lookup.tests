@@ -1,3 +1,4 @@
+import registry { Entry }
 import ./helpers { entry, order_of, refusal_of, registry_of, replacement }
 
 test "an empty registry has nothing in it" {
@@ -9,6 +10,10 @@ test "an empty registry has nothing in it" {
 test "entries are ordered by phase, and then by the bytes of their keys" {
   expect order_of([entry("b"), entry("a", phase: 1), entry("c", phase: -1), entry("Z")])
     == "c Z b a"
+}
+
+test "an entry that names no place is in phase 0" {
+  expect order_of([entry("a"), Entry { key: "b", value: "B" }, entry("c")]) == "a b c"
 }
 
 test "any Int is a phase, and any text is a key" {
