@@ -9,6 +9,19 @@
 - **What if two entries replace the same key?** The second is refused, since choosing a winner would
   silently lose the other. A replacement can itself be replaced.
 - **Can a wish overrule a phase?** Here it can't. A firm one is refused, and a soft one is dropped.
+- **Should an entry that contradicts itself be refused at once?** Here it isn't while the wishes are
+  dormant. So a plug-in that must come both before and after "core" is accepted, and "core" is then
+  refused for good, since entries can't be removed. Refusing the plug-in would spare "core", but
+  wishes about absent keys would no longer be wholly dormant.
+- **Should a replacement's own soft wish beat one that it inherits?** Here the lower of the two keys
+  wins, as between any entries, so renaming the replacement can change which is dropped.
+- **Should a firm wish between an entry and its own replacement be refused?** Here it has no effect,
+  and nothing reports it. Read strictly, the spec would aim it at the replacement itself: a loop.
+- **Should a refusal hand the entries back?** Here it doesn't, so a value that can't be copied is
+  lost, and so is every other one in its batch. Returning them would change what `insert` fails with.
+- **How large must a registry get?** The spec gives no size. Here thousands of entries whose soft
+  wishes conflict are slow to insert one at a time (README.md has the times). Keeping an order up to
+  date as wishes are tried would save many searches, but take more code and proof.
 
 ## Rules that must always hold
 1. Every firm wish between present entries holds, and an earlier phase always comes first.
@@ -22,7 +35,7 @@
 ## Other rules that a user would notice
 - Of entries that conflict, the one that arrives last is refused, even if it has no wishes and only
   wakes those of others.
-- A wish between an entry and its own replacement has no effect, and isn't listed as dropped.
+- A soft wish between an entry and its own replacement isn't listed as dropped.
 - A wish aimed at the entry's own key can't hold, so a firm one is refused and a soft one is dropped.
 - The wishes of a waiting replacement, and those aimed at it, lie dormant with it.
 - The key of a replaced or waiting entry is still taken.
@@ -31,4 +44,6 @@
   lowest keys are shown.
 - A dropped wish, or one in a loop, is shown as it was written, even if it names a replaced key. The
   two ends of a loop's link are the entries that hold those places now.
+- A key that's twice in one batch is said to be "already registered", though neither entry gets in.
+- Sentences show keys as they are, without escaping quotes or line breaks.
 - Keys are compared byte for byte, and any text is a key. Entries can't be removed.

@@ -40,25 +40,29 @@ demo/main.stet is a longer program, which also handles a refusal.
 3. **Soft wishes,** made with `.if_possible()`, are tried in the order of their owners' keys, and then as each entry lists them. One is dropped only if it contradicts the phases, the firm wishes and the soft ones kept so far.
 4. **Keys** decide the rest: of the entries that are free to go next, the one whose key has the lowest bytes does.
 
-**A replacement** takes over its target's place: its phase, its wishes, the wishes aimed at it and its turn among the keys. It may add wishes, and may itself be replaced. Until its target is present, it isn't in the order and no lookup finds it.
+**A replacement** takes over its target's place: its phase, its wishes, the wishes aimed at it and its turn among the keys. It may add wishes, and may itself be replaced. Until its target is present, it isn't in the order and no lookup finds it. A wish between an entry and its own replacement has no effect, even a firm one, since only one of the two is in the order.
 
 **A `Refusal`** prints as a sentence, and can be matched:
 
 | Case | Why |
 |-|-|
-| `:firm_loop(links)` | Firm wishes contradict each other or the phases. Each link names two entries, and the wish or the phases that put them in that order. |
-| `:duplicate_key(key)` | The key is taken. |
+| `:firm_loop(links)` | Firm wishes contradict each other or the phases. Each link names two entries, and the wish or the phases that put them in that order. The loop has no detour, though other entries may form a shorter one. |
+| `:duplicate_key(key)` | The key is taken, or a batch has it twice. |
 | `:rival_replacements(rivals)` | Two entries replace the same key. |
 | `:replacement_loop(keys)` | Entries replace each other in a circle. |
 
+A refusal doesn't hand the entries back, so a value that can't be copied, such as a connection, is dropped with it.
+
 ## Speed
-Lookups take constant time, and iteration does no sorting. Each insertion settles the whole order again, so give thousands of entries to `insert_all`. In bench/main.stet, 1,000 entries take about 60 ms one at a time and 5,000 under 2 s, while a batch of 100,000 takes 60 ms. Each soft wish that's caught up in a conflict also costs a search: 10,000 entries with three random soft wishes each take 0.2 s to settle, and 100,000 take 15 s.
+Lookups take constant time, and iteration does no sorting. Each insertion settles the whole order again, so give thousands of entries to `insert_all`. In bench/main.stet, 1,000 entries take about 60 ms one at a time and 5,000 under 2 s, while a batch of 100,000 takes 60 ms.
+
+Conflicts among soft wishes cost more. Every soft wish that's on a loop of wishes takes a search, even if it's kept, and one bad wish can put them all on a loop. Then a batch of 10,000 entries takes about 0.3 s, and one of 100,000 takes 15 to 40 s. One at a time, 1,000 such entries take under a second, but 5,000 can take 100 s.
 
 ## What's proved
 The claims are in registry.stet and laws.stet, and src/rules.stet and src/conflicts.stet define their terms.
 
 **The order**
-- Every firm wish between present entries holds, including inherited ones, and a lower phase comes first.
+- Every firm wish between present entries holds, and a lower phase comes first. That includes inherited wishes, apart from those between an entry and its own replacement.
 - Within a phase, an entry only comes after one with a higher key if a wish between present entries held it back. So a dormant wish moves nothing.
 - Two registries with the same entries have the same order and dropped wishes, however those entries arrived.
 - A replacement has its target's position, or none while the target has none. A key that was never registered has none.
@@ -90,8 +94,9 @@ A bug in one of these would be a panic, and not a wrong order or a wrong refusal
 
 ## What's only tested
 - No call panics. That's tried on thousands of small registries, on tangles of up to about 200 entries, and on chains of 20,000.
-- A firm loop names no entry twice and leaves out detours, and the rivals that are shown are the two with the lowest keys.
-- `Wish.before`, `Wish.after` and `if_possible` build the wishes that they name, and refusals and wishes print as the right sentences.
+- A firm loop names no entry twice, and has no detour: a firm wish between two of its entries only ever leads to the next one.
+- The rivals that are shown are the two with the lowest keys.
+- `Wish.before`, `Wish.after` and `if_possible` build the wishes that they name, the default phase is 0, and refusals and wishes print as the right sentences.
 - An edit through `get` reaches that value and no other.
 
 Single insertions and batches are also compared with a model that tries every possible order, on awkward keys and phases. It shares no logic with the code or the claims.
