@@ -17,9 +17,11 @@ pub type Wish = requests.Wish
 pub type Side = requests.Side
 pub type Strength = requests.Strength
 pub type EntryWish = requests.EntryWish
+pub type Attachment = requests.Attachment
 pub type Refusal = refusals.Refusal
 pub type Link = refusals.Link
 pub type Reason = refusals.Reason
+pub type Placement = refusals.Placement
 pub type Rivals = refusals.Rivals
 
 // With `place: :instead_of(key)`, an entry takes over that key's phase, its wishes and the wishes
@@ -180,12 +182,23 @@ pub fn Registry.dropped_wishes(self) -> [EntryWish] {
 // Returns the keys of the replacements whose targets aren't present yet, in sorted order.
 pub fn Registry.waiting_replacements(self) -> List<Text> {
   claim every key: Text {
-    result.has(key) == (is_registered(@requests, key) and @position(key) is none)
+    result.has(key)
+      == (@position(key) is none
+        and any request in @requests { request.key == key and request.place is :instead_of(_) })
   }
 
   claim result.strictly_sorted((a, b) => a < b)
 
-  @requests.map(request => request.key).filter(key => @position(key) is none)
+  @requests
+    .filter(request => request.place is :instead_of(_) and @position(request.key) is none)
+    .map(request => request.key)
+}
+
+// Returns the attached entries whose anchors aren't present yet, sorted by their own keys.
+pub fn Registry.waiting_attachments(self) -> List<Attachment> {
+  @requests
+    .filter(request => @position(request.key) is none)
+    .filter_map(request => request.attachment())
 }
 
 // Visits the present entries in their settled order, as in `for (key, value) in menu.iter()`.

@@ -1,8 +1,8 @@
 // What has to be true of some entries for a refusal of them to be right. It's stated of the entries
 // as they were given, and shares nothing with the code that looks for conflicts.
 import ./lines { Line }
-import ./refusals { Link, Refusal, Rivals }
-import ./requests { EntryWish, Request, replaces }
+import ./refusals { Link, Placement, Refusal, Rivals }
+import ./requests { EntryWish, Request, anchor_of, base_of, replaces }
 
 pub spec fn is_real(requests: [Request], refusal: Refusal) -> Bool {
   match refusal {
@@ -10,6 +10,7 @@ pub spec fn is_real(requests: [Request], refusal: Refusal) -> Bool {
     :rival_replacements(Rivals { target, first, second }) =>
       first != second and replaces(requests, first, target) and replaces(requests, second, target)
     :replacement_loop(keys) => is_replacement_loop(requests, keys)
+    :attachment_loop(steps) => is_attachment_loop(requests, steps)
     :firm_loop(links) => is_firm_loop(requests, links)
   }
 }
@@ -18,6 +19,16 @@ pub spec fn is_replacement_loop(requests: [Request], keys: [Text]) -> Bool {
   keys.size > 0
     and (every at in 1..keys.size { replaces(requests, keys[at], keys[at - 1]) })
     and replaces(requests, keys[0], keys[keys.size - 1])
+}
+
+pub spec fn is_attachment_loop(requests: [Request], steps: [Placement]) -> Bool {
+  steps.size > 0
+    and (every step in steps {
+      any request in requests { request.key == step.key and request.place == step.place }
+    })
+    and (every at in 1..steps.size { base_of(steps[at - 1].place) == steps[at].key })
+    and base_of(steps[steps.size - 1].place) == steps[0].key
+    and any step in steps { anchor_of(step.place) is not none }
 }
 
 // No two entries replace the same key, and no replacements form a loop.

@@ -1,5 +1,5 @@
 // Why an insertion was refused, as data and in words.
-import ./requests { EntryWish }
+import ./requests { Attachment, EntryWish, Place }
 
 pub type Refusal =
   | duplicate_key(Text)
@@ -8,6 +8,12 @@ pub type Refusal =
   | rival_replacements(Rivals)
   // Each key is replaced by the next, and the last by the first.
   | replacement_loop(List<Text>)
+  // Each entry is attached to or replaces the next, and the last the first. At least one is
+  // attached.
+  | attachment_loop(List<Placement>)
+
+// An entry's key, and the place that it asked for.
+pub data Placement { key: Text, place: Place }
 
 // Two entries that replace the same target, in the order of their keys.
 pub data Rivals { target: Text, first: Text, second: Text }
@@ -29,6 +35,18 @@ Refusal is Shown {
         round_trip = (keys + keys.first_items(1)).map(key => "\"{key}\"")
         "replacements form a loop: {round_trip.join(" replaced by ")}"
       }
+      :attachment_loop(steps) => "attachments form a loop: {steps.map(step => "{step}").join(", ")}"
+    }
+  }
+}
+
+Placement is Shown {
+  fn text(self) -> Text {
+    match @place {
+      :phase(phase) => "\"{@key}\" is in phase {phase}"
+      :instead_of(target) => "\"{@key}\" replaces \"{target}\""
+      :right_before(anchor) => "{Attachment { key: @key, side: :before, anchor }}"
+      :right_after(anchor) => "{Attachment { key: @key, side: :after, anchor }}"
     }
   }
 }

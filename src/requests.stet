@@ -28,12 +28,39 @@ EntryWish is Shown {
   }
 }
 
-// An entry either has a place of its own, in a phase, or takes over the place of another entry. A
-// lower phase comes first.
-pub type Place = phase(Int) | instead_of(Text)
+// An entry has a place of its own in a phase, takes over the place of another entry, or is attached
+// to another, its anchor. A lower phase comes first.
+pub type Place = phase(Int) | instead_of(Text) | right_before(Text) | right_after(Text)
+
+pub fn anchor_of(place: Place) -> Str? {
+  match place {
+    :phase(_) | :instead_of(_) => none
+    :right_before(anchor) | :right_after(anchor) => anchor
+  }
+}
+
+// Returns the key that has to be present for an entry with this place to be.
+pub fn base_of(place: Place) -> Str? {
+  if place is :instead_of(target) { target } else { anchor_of(place) }
+}
+
+// An attached entry's key, and the side and the anchor that it named.
+pub data Attachment { key: Text, side: Side, anchor: Text }
+
+Attachment is Shown {
+  fn text(self) -> Text { "\"{@key}\" is attached right {@side.name} \"{@anchor}\"" }
+}
 
 // An entry without its value, which has no say in the order.
 pub data Request { key: Text, place: Place, wishes: List<Wish> }
+
+pub fn Request.attachment(self) -> Attachment? {
+  match @place {
+    :phase(_) | :instead_of(_) => none
+    :right_before(anchor) => Attachment { key: @key, side: :before, anchor }
+    :right_after(anchor) => Attachment { key: @key, side: :after, anchor }
+  }
+}
 
 pub spec fn have_different_keys(requests: [Request]) -> Bool {
   every j in 0..requests.size {

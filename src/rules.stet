@@ -89,13 +89,15 @@ pub spec fn is_allowed(requests: [Request], layout: Layout, rival: Ranking) -> B
     }
 }
 
-// An entry that replaces nothing always has a place. A replacement has its target's, or none while
-// its target has none.
+// An entry in a phase always has a place. A replacement has its target's, or none while its target
+// has none, and an attached entry has one exactly if its anchor does.
 pub spec fn places_are_given(requests: [Request], layout: Layout) -> Bool {
   every request in requests {
     match request.place {
       :phase(_) => layout.position(request.key) is not none
       :instead_of(target) => layout.position(request.key) == layout.position(target)
+      :right_before(anchor) | :right_after(anchor) =>
+        (layout.position(request.key) is none) == (layout.position(anchor) is none)
     }
   }
 }

@@ -2,6 +2,7 @@
 part proofs/slots
 
 import ./conflicts
+import ./depths { depths_of }
 import ./lines { Line }
 import ./precedence { Edge }
 import ./refusals { Refusal, Rivals }
@@ -47,6 +48,7 @@ pub fn Slots.of(requests: [Request]) -> Slots fails Refusal {
 
   successors = successors_of(requests)
   if find_replacement_loop(successors) is some(keys) { fail :replacement_loop(keys) }
+  _ = depths_of(requests)
 
   var slots = Slots {}
   for at, request in requests {
@@ -186,6 +188,7 @@ pub spec fn Slots.gives_place(self, request: Request) -> Bool {
   match request.place {
     :phase(phase) => @by_key.get(request.key) is some(slot) and @all[slot].phase == phase
     :instead_of(target) => @by_key.get(request.key) == @by_key.get(target)
+    :right_before(anchor) | :right_after(anchor) => @by_key.has(request.key) == @by_key.has(anchor)
   }
 }
 

@@ -31,6 +31,14 @@ fn expect_real_conflict(model: Model, refusal: Refusal) {
       expect not line.is_empty()
       for at, key in line { expect model.replacement(key) == line[(at + 1) % line.size] }
     }
+    :attachment_loop(steps) => {
+      expect steps.any(step => step.place is :right_before(_) | :right_after(_))
+      expect Set.of(steps.map(step => step.key)).size == steps.size
+      for at, step in steps {
+        expect model.entries.any(each => each.key == step.key and each.place == step.place)
+        expect model.named_by(step.key) == steps[(at + 1) % steps.size].key
+      }
+    }
   }
 }
 

@@ -9,6 +9,14 @@ pub fn replacement(key: Str, target: Str, wishes: [Wish] = []) -> Entry<Text> {
   Entry { ..entry(key, wishes), place: :instead_of(target) }
 }
 
+pub fn right_before(key: Str, anchor: Str, wishes: [Wish] = []) -> Entry<Text> {
+  Entry { ..entry(key, wishes), place: :right_before(anchor) }
+}
+
+pub fn right_after(key: Str, anchor: Str, wishes: [Wish] = []) -> Entry<Text> {
+  Entry { ..entry(key, wishes), place: :right_after(anchor) }
+}
+
 // Inserts the entries one at a time.
 pub fn registry_of(entries: [Entry<Text>]) -> Registry<Text> {
   var built = Registry<Text>.new()

@@ -43,11 +43,19 @@ pub fn Model.replacement(self, key: Str) -> Text? {
   @entries.first_where(entry => entry.place == :instead_of(key))?.key
 }
 
+// Returns the key that an entry replaces or is attached to.
+pub fn Model.named_by(self, key: Str) -> Text? {
+  match (try @entries.first_where(entry => entry.key == key)).place {
+    :phase(_) => none
+    :instead_of(other) | :right_before(other) | :right_after(other) => other
+  }
+}
+
 // Returns none unless the key leads to a present entry.
 pub fn Model.phase(self, key: Str) -> Int? {
   match (try @entries.first_where(entry => entry.key == key)).place {
     :phase(phase) => phase
-    :instead_of(target) => @phase(target)
+    :instead_of(other) | :right_before(other) | :right_after(other) => @phase(other)
   }
 }
 
