@@ -26,6 +26,10 @@ pub type Rivals = refusals.Rivals
 
 // With `place: :instead_of(key)`, an entry takes over that key's phase, its wishes and the wishes
 // aimed at it, and adds any of its own. Until that key is present, the replacement isn't either.
+//
+// With `:right_before(key)` or `:right_after(key)`, it's attached to that anchor, and waits for it
+// in the same way. Only what's attached to the anchor, directly or through others, comes between
+// them.
 pub data Entry<Value: Owned> {
   key: Text,
   value: Value,

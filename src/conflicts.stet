@@ -60,7 +60,9 @@ pub spec fn is_forced_between(requests: [Request], link: Link, earlier: Line, la
     and later.is_in(requests)
     and later.keys.last() == link.later
     and match link.reason {
-      :phases(low, high) => low < high and earlier.phase == low and later.phase == high
+      :phases(low, high) =>
+        low < high and earlier.place == :phase(low) and later.place == :phase(high)
+      :attachment(_) => true
       :wish(made) => is_firm_wish(requests, made) and asks_for(made, earlier, later)
     }
 }

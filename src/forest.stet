@@ -83,6 +83,28 @@ pub fn Forest.forbids(self, lifted: Edge) -> Bool {
   }
 }
 
+// Returns the edges that lead from one node to another along attachments, in either direction. If
+// no group has both, one more edge leads from the top of the first one's to the top of the
+// second's.
+pub fn Forest.route(self, start: Size, end: Size) -> List<Edge> {
+  var up = List<Edge>(), down = List<Edge>(), earlier = start, later = end
+  while earlier != later {
+    is_deeper = @nodes[earlier].depth > @nodes[later].depth
+    if is_deeper and @nodes[earlier].seat.anchor() is some(anchor) {
+      up.push(Edge { earlier, later: anchor })
+      earlier = anchor
+    } else if @nodes[later].seat.anchor() is some(anchor) {
+      down.push(Edge { earlier: anchor, later })
+      later = anchor
+    } else {
+      up.push(Edge { earlier, later })
+      break
+    }
+  }
+
+  up + down.reversed()
+}
+
 // Returns all of the nodes in order, with each group in one piece and siblings in order of rank.
 pub fn Forest.flatten(self, ranks: [Size]) -> List<Size> {
   var order = List<Size>.filled_by(@nodes.size, node => node)

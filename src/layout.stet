@@ -1,10 +1,11 @@
 // Works out the order from the requests alone.
-part proofs/layout
+part loops, proofs/layout
 
 import ./conflicts
+import ./forest { Forest }
 import ./precedence { Edge, are_kept_by, wins_first_dispute }
 import ./ranking { Ranking }
-import ./refusals { Link, Refusal }
+import ./refusals { Link, Reason, Refusal }
 import ./requests { EntryWish, Request, Strength, Wish, are_sorted_by_key, made_by, wishes_of }
 import ./rules
 import ./slots { Slots }
@@ -26,8 +27,8 @@ pub fn Layout.holder(self, key: Str) -> Str? {
 
 pub fn Layout.position(self, key: Str) -> Size? { @slot_positions[try @slots.by_key.get(key)] }
 
-// A wish that isn't dormant, and the slots that it puts in order.
-data Constraint { owner: Str, wish: read Wish, edge: Edge }
+// A wish that isn't dormant, the slots that it puts in order, and the groups that this moves.
+data Constraint { owner: Str, wish: read Wish, edge: Edge, lifted: Edge }
 
 fn Constraint.entry_wish(self) -> EntryWish { EntryWish { owner: @owner, wish: @wish } }
 
@@ -50,12 +51,13 @@ pub fn settle(requests: [Request]) -> Layout fails Refusal {
   claim if succeeds { rules.order_loses_nothing(requests, result) }
 
   slots = Slots.of(requests)
-  firm = constraints(slots, requests, :firm)
-  if find_loop(slots, firm, proof_only(requests)) is some(links) { fail :firm_loop(links) }
+  forest = slots.forest(requests)
+  firm = constraints(slots, forest, requests, :firm)
+  if find_loop(slots, forest, firm, requests) is some(links) { fail :firm_loop(links) }
 
-  soft = constraints(slots, requests, :soft)
-  kept = edges_to_keep(slots, edges_of(firm), edges_of(soft))
-  order = arrange(slots, kept)
+  soft = constraints(slots, forest, requests, :soft)
+  kept = edges_to_keep(forest, edges_of(firm), edges_of(soft))
+  order = forest.flatten(precedence.ranks(slots.all.size, kept))
   slot_positions = positions_in(order)
   prove every slot in 0..order.size { order.get(slot_positions[slot]) == slot }
 
@@ -74,7 +76,12 @@ pub fn settle(requests: [Request]) -> Layout fails Refusal {
   layout
 }
 
-fn constraints(slots: Slots, requests: [Request], strength: Strength) -> List<Constraint> {
+fn constraints(
+  slots: Slots,
+  forest: Forest,
+  requests: [Request],
+  strength: Strength,
+) -> List<Constraint> {
   from requests
   claim every request in requests {
     every wish in request.wishes {
@@ -100,7 +107,7 @@ fn constraints(slots: Slots, requests: [Request], strength: Strength) -> List<Co
           + awake(slots, made_by(request.key, request.wishes[..at], strength))
 
       if wish.strength == strength and slots.edge_for(request.key, wish) is some(edge) {
-        found.push(Constraint { owner: request.key, wish, edge })
+        found.push(Constraint { owner: request.key, wish, edge, lifted: forest.lift(edge) })
       }
     }
   }
@@ -132,76 +139,38 @@ fn broken_wishes(constraints: [Constraint], positions: [Size]) -> List<EntryWish
     .map(each => each.entry_wish())
 }
 
-fn edges_of(constraints: [Constraint]) -> List<Edge> { constraints.map(each => each.edge) }
+fn edges_of(constraints: [Constraint]) -> List<Edge> { constraints.map(each => each.lifted) }
 
-// The phases alone decide an edge between two of them, so it mustn't sway the order within one.
-fn edges_to_keep(slots: Slots, firm: [Edge], soft: [Edge]) -> List<Edge> {
+// The seats alone decide an edge that isn't between siblings, so it mustn't sway their order.
+fn edges_to_keep(forest: Forest, firm: [Edge], soft: [Edge]) -> List<Edge> {
   claim every edge in firm {
-    if slots.is_within_phase(edge) { result.has(edge) }
+    if forest.joins_siblings(edge) { result.has(edge) }
   }
 
   claim every edge in result {
-    slots.is_within_phase(edge) and (firm.has(edge) or soft.has(edge))
+    forest.joins_siblings(edge) and (firm.has(edge) or soft.has(edge))
   }
 
   claim every ours: Ranking {
-    if are_kept_by(result, ours) and keeps_phases(slots, ours) {
-      beats_every_rival(slots, firm, soft, ours)
+    if are_kept_by(result, ours) and keeps_seats(forest, ours) {
+      beats_every_rival(forest, firm, soft, ours)
     }
   }
 
-  firm_within = firm.filter(edge => slots.is_within_phase(edge))
-  soft_within = soft.filter(edge => slots.is_within_phase(edge))
+  firm_within = firm.filter(edge => forest.joins_siblings(edge))
+  soft_within = soft.filter(edge => forest.joins_siblings(edge))
 
   prove every ours: Ranking {
     every rival: Ranking {
-      if keeps_phases(slots, ours) and keeps_phases(slots, rival) {
+      if keeps_seats(forest, ours) and keeps_seats(forest, rival) {
         precedence.disputed(soft_within, ours, rival) == precedence.disputed(soft, ours, rival)
       }
     }
   } by {
-    disputes_are_within_phases(slots, soft, ours, rival)
+    disputes_are_among_siblings(forest, soft, ours, rival)
   }
 
-  precedence.with_compatible(slots.all.size, firm_within, soft_within)
-}
-
-// Returns the slots in their final order. The edges have no loop, and each is within a phase.
-fn arrange(slots: Slots, edges: [Edge]) -> List<Size> {
-  proved require every edge in edges {
-    edge.earlier < slots.all.size and edge.later < slots.all.size and slots.is_within_phase(edge)
-  }
-
-  claim result.size == slots.all.size
-  claim every slot in result { slot < slots.all.size }
-  claim result.all_distinct(slot => slot)
-  claim every slot in 0..slots.all.size { result.has(slot) }
-  claim every i, a in result {
-    every j, b in result {
-      if slots.all[a].phase < slots.all[b].phase { i < j }
-    }
-  }
-
-  claim every edge in edges {
-    every i, a in result {
-      every j, b in result {
-        if a == edge.earlier and b == edge.later and slots.is_within_phase(edge) { i < j }
-      }
-    }
-  }
-
-  claim every j, low in result {
-    every i, high in result {
-      if i < j and low < high and slots.all[low].phase == slots.all[high].phase {
-        any edge in edges { edge.later == low and not result[..i].has(edge.earlier) }
-      }
-    }
-  }
-
-  ranks = precedence.ranks(slots.all.size, edges)
-  var order = List<Size>.filled_by(slots.all.size, slot => slot)
-  order.sort_by(slot => (slots.all[slot].phase, ranks[slot]))
-  order
+  precedence.with_compatible(forest.nodes.size, firm_within, soft_within)
 }
 
 fn positions_in(order: [Size]) -> List<Size> {
@@ -211,41 +180,4 @@ fn positions_in(order: [Size]) -> List<Size> {
   var positions = List<Size>.filled(order.size, 0)
   for position, slot in order { positions[slot] = position }
   positions
-}
-
-// A loop that spans phases has to have a wish that goes against them, and that wish makes a loop of
-// two links by itself. Any other loop is made only of wishes.
-fn find_loop(slots: Slots, firm: [Constraint], requests: ProofOnly<[Request]>) -> List<Link>? {
-  proved require every slot in slots.all { slot.line.is_in(requests) }
-  proved require every each in firm { each.is_firm_in(slots, requests) }
-  claim if result is some(links) { conflicts.is_firm_loop(requests, links) }
-  claim if result is none {
-    every each in firm { not slots.is_against_phases(each.edge) }
-  }
-
-  if firm.first_where(each => slots.is_against_phases(each.edge)) is some(backward) {
-    return [
-      wish_link(slots, backward),
-      phase_link(slots, backward.edge.later, backward.edge.earlier),
-    ]
-  }
-
-  indexes = try precedence.find_loop(slots.all.size, edges_of(firm))
-  indexes.map(index => wish_link(slots, firm[index]))
-}
-
-fn wish_link(slots: Slots, constraint: Constraint) -> Link {
-  Link {
-    earlier: slots.all[constraint.edge.earlier].holder,
-    later: slots.all[constraint.edge.later].holder,
-    reason: :wish(constraint.entry_wish()),
-  }
-}
-
-fn phase_link(slots: Slots, earlier: Size, later: Size) -> Link {
-  Link {
-    earlier: slots.all[earlier].holder,
-    later: slots.all[later].holder,
-    reason: :phases(slots.all[earlier].phase, slots.all[later].phase),
-  }
 }

@@ -18,11 +18,13 @@ pub data Placement { key: Text, place: Place }
 // Two entries that replace the same target, in the order of their keys.
 pub data Rivals { target: Text, first: Text, second: Text }
 
-// One step of a loop: an entry that has to come before another, and why.
+// One step of a loop: an entry that has to come before another, and why. An attachment holds its
+// two entries together, so a loop may follow it either way: its `earlier` is just the one reached
+// first.
 pub data Link { earlier: Text, later: Text, reason: Reason }
 
 // The phases are those of the earlier entry and of the later one.
-pub type Reason = wish(EntryWish) | phases(Int, Int)
+pub type Reason = wish(EntryWish) | phases(Int, Int) | attachment(Attachment)
 
 Refusal is Shown {
   fn text(self) -> Text {
@@ -56,6 +58,7 @@ Link is Shown {
     why = match @reason {
       :wish(wish) => "{wish}"
       :phases(earlier, later) => "phase {earlier} comes before phase {later}"
+      :attachment(attachment) => "{attachment}"
     }
 
     "{@earlier} -> {@later} ({why})"

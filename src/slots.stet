@@ -3,22 +3,22 @@ part proofs/slots
 
 import ./conflicts
 import ./depths { depths_of }
+import ./forest { Forest, Node, Seat }
 import ./lines { Line }
 import ./precedence { Edge }
 import ./refusals { Refusal, Rivals }
-import ./requests { Request, Wish, have_different_keys, is_registered, is_replaced }
+import ./requests { Place, Request, Wish, have_different_keys, is_registered, is_replaced }
 
-// A place in the order, and the key of the entry that holds it.
-pub data Slot { phase: Int, holder: Text, line: ProofOnly<Line> }
+// A place in the order, the index of the request that made it, and the key of the entry that holds
+// it.
+pub data Slot { origin: Size, depth: Size, holder: Text, line: ProofOnly<Line> }
 
 // An entry shares its slot with its replacement, and with that one's, and the last of them holds
-// it. A replacement that waits for its target has no slot.
+// it. An entry that waits for its target or its anchor has no slot.
 pub type Slots { pub readonly all: List<Slot> = [], pub readonly by_key: Map<Text, Size> = Map() }
   claim every _, slot in @by_key { slot < @all.size }
   claim every index, slot in @all { @by_key.get(slot.holder) == index }
-  claim every slot in @all {
-    slot.line.keys.last() == slot.holder and slot.line.phase == slot.phase
-  }
+  claim every slot in @all { slot.line.keys.last() == slot.holder }
   claim every index, slot in @all { @by_key.get(slot.line.keys[0]) == index }
   claim every key, slot in @by_key { @all[slot].line.keys.has(key) }
 
@@ -48,7 +48,7 @@ pub fn Slots.of(requests: [Request]) -> Slots fails Refusal {
 
   successors = successors_of(requests)
   if find_replacement_loop(successors) is some(keys) { fail :replacement_loop(keys) }
-  _ = depths_of(requests)
+  depths = depths_of(requests)
 
   var slots = Slots {}
   for at, request in requests {
@@ -67,24 +67,32 @@ pub fn Slots.of(requests: [Request]) -> Slots fails Refusal {
     invariant slots.keeps_originals_apart(requests[..at])
     invariant slots.are_in_order_of(requests[..at])
 
-    if request.place is :phase(phase) { slots.add(request.key, phase, successors) }
+    match request.place {
+      :phase(_) => slots.add(request, at, 0, successors)
+      :instead_of(_) => {}
+      :right_before(_) | :right_after(_) => if depths.get(request.key) is some(depth) {
+        slots.add(request, at, depth, successors)
+      }
+    }
   }
 
   slots
 }
 
 // Adds a slot for an entry that replaces nothing, and for the line of replacements that follows it.
-fn Slots.add(edit self, original: Str, phase: Int, successors: Successors) {
+fn Slots.add(edit self, request: Request, origin: Size, depth: Size, successors: Successors) {
+  spec original = request.key
+
   proved require never_merge(successors)
   proved require not @by_key.has(original), not is_successor(successors, original)
   proved require lines_share_slots(@by_key, successors, none), @are_held_by_last(successors)
   claim lines_share_slots(@by_key, successors, none), @are_held_by_last(successors)
   claim only_line_was_added(old self, @by_key, original, successors)
-  claim (old @all).is_prefix_of(@all) and @all.get(old @all.size)?.phase == phase
+  claim (old @all).is_prefix_of(@all)
   claim @all.size == old @all.size + 1
   claim is_line_from(successors, original, @all[old @all.size].line.keys)
 
-  var holder = original
+  var holder = request.key[..]
   spec var keys: [Text] = [original]
   @by_key[holder] = @all.size
   while successors.get(holder) is some(successor) {
@@ -103,7 +111,7 @@ fn Slots.add(edit self, original: Str, phase: Int, successors: Successors) {
     @by_key[holder] = @all.size
   }
 
-  @all.push(Slot { phase, holder, line: proof_only(Line { keys, phase }) })
+  @all.push(Slot { origin, depth, holder, line: proof_only(Line { keys, place: request.place }) })
 }
 
 fn successors_of(requests: [Request]) -> Successors fails Refusal {
@@ -176,17 +184,27 @@ pub fn Slots.edge_for(self, owner: Str, wish: Wish) -> Edge? {
   }
 }
 
-pub fn Slots.is_against_phases(self, edge: Edge) -> Bool {
-  @all[edge.earlier].phase > @all[edge.later].phase
+// Returns the forest that has a node for each slot.
+pub fn Slots.forest(self, requests: [Request]) -> Forest {
+  Forest(@all.map(slot => Node {
+    seat: @seat_for(requests[slot.origin].place) else panic("a present entry's anchor is present"),
+    depth: slot.depth,
+  }))
 }
 
-pub fn Slots.is_within_phase(self, edge: Edge) -> Bool {
-  @all[edge.earlier].phase == @all[edge.later].phase
+// A replacement has no seat of its own, and nor has an entry whose anchor is absent.
+pub fn Slots.seat_for(self, place: Place) -> Seat? {
+  match place {
+    :phase(phase) => :phase(phase)
+    :instead_of(_) => none
+    :right_before(anchor) => :before(try @by_key.get(anchor))
+    :right_after(anchor) => :after(try @by_key.get(anchor))
+  }
 }
 
 pub spec fn Slots.gives_place(self, request: Request) -> Bool {
   match request.place {
-    :phase(phase) => @by_key.get(request.key) is some(slot) and @all[slot].phase == phase
+    :phase(_) => @by_key.has(request.key)
     :instead_of(target) => @by_key.get(request.key) == @by_key.get(target)
     :right_before(anchor) | :right_after(anchor) => @by_key.has(request.key) == @by_key.has(anchor)
   }

@@ -1,4 +1,4 @@
-import registry { Entry, Link, Refusal, Registry, Rivals }
+import registry { Attachment, Entry, Link, Place, Refusal, Registry, Rivals }
 import ./draws { Draws }
 import ./helpers { refusal_of, registry_of }
 import ./model { Model }
@@ -11,6 +11,14 @@ fn is_forced(model: Model, link: Link) -> Bool {
     :wish(wish) => model.wishes(:firm).has(wish) and model.ends(wish) == (link.earlier, link.later)
     :phases(low, high) =>
       low < high and model.phase(link.earlier) == low and model.phase(link.later) == high
+    :attachment(Attachment { key, side, anchor }) => {
+      ends = [model.holder(key), model.holder(anchor)]
+      place: Place = if side is :before { :right_before(anchor) } else { :right_after(anchor) }
+      model.entries.any(each => each.key == key and each.place == place)
+        and ends.has(link.earlier)
+        and ends.has(link.later)
+        and link.earlier != link.later
+    }
   }
 }
 

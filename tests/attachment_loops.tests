@@ -1,4 +1,4 @@
-import registry { Attachment, Placement }
+import registry { Attachment, EntryWish, Link, Placement, Wish }
 import ./helpers { entry, refusal_of, registry_of, replacement, right_after, right_before }
 
 test "an entry can't be attached to itself" {
@@ -35,4 +35,53 @@ test "a circle says what each step is, and leaves out what only hangs from it" {
 test "a circle of replacements alone is still shown as one" {
   expect refusal_of([right_after("x", "a"), replacement("a", "a")])
     == `replacements form a loop: "a" replaced by "a"`
+}
+
+test "firm wishes that would break up a group are refused, with the attachment shown" {
+  var menu = registry_of([entry("save"), right_after("save_as", "save")])
+  wishes = [Wish.after("save"), Wish.before("save_as")]
+  made = wishes.map(wish => EntryWish { owner: "share", wish })
+  attachment = Attachment { key: "save_as", side: :after, anchor: "save" }
+  links = [
+    Link { earlier: "save", later: "share", reason: :wish(made[0]) },
+    Link { earlier: "share", later: "save_as", reason: :wish(made[1]) },
+    Link { earlier: "save_as", later: "save", reason: :attachment(attachment) },
+  ]
+
+  expect menu.insert(entry("share", wishes)) fails :firm_loop(shown) and shown == links
+  expect menu.order() == ["save", "save_as"]
+}
+
+test "a firm wish can't overrule the anchor's phase" {
+  expect refusal_of([entry("a"), entry("b", phase: 1), right_after("x", "a", [Wish.after("b")])])
+    == `firm wishes form a loop: b -> x ("x" must come after "b"), `
+      + `x -> a ("x" is attached right after "a"), a -> b (phase 0 comes before phase 1)`
+}
+
+test "a firm wish can't cross the anchor, and an attachment is shown as it was written" {
+  entries = [
+    entry("a"),
+    replacement("a2", "a"),
+    right_before("l", "a"),
+    replacement("l2", "l"),
+    right_after("r", "a2", [Wish.before("l")]),
+  ]
+
+  expect refusal_of(entries)
+    == `firm wishes form a loop: r -> l2 ("r" must come before "l"), `
+      + `l2 -> a2 ("l" is attached right before "a"), a2 -> r ("r" is attached right after "a2")`
+}
+
+test "a loop leaves out the attachments above the entries that it passes through" {
+  entries = [
+    entry("top"),
+    right_after("m", "top"),
+    right_after("n", "m"),
+    entry("other"),
+    right_after("w", "other", [Wish.after("m"), Wish.before("n")]),
+  ]
+
+  expect refusal_of(entries)
+    == `firm wishes form a loop: m -> w ("w" must come after "m"), `
+      + `w -> n ("w" must come before "n"), n -> m ("n" is attached right after "m")`
 }

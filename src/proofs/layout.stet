@@ -37,37 +37,39 @@ spec fn Constraint.is_firm_in(self, slots: Slots, requests: [Request]) -> Bool {
     and conflicts.is_firm_wish(requests, EntryWish { owner: @owner, wish: @wish })
 }
 
-spec fn keeps_phases(slots: Slots, ranking: Ranking) -> Bool {
-  every a, low in slots.all {
-    every b, high in slots.all {
-      if low.phase < high.phase { ranking.of(a) < ranking.of(b) }
+spec fn keeps_seats(forest: Forest, ranking: Ranking) -> Bool {
+  every a, first in forest.nodes {
+    every b, second in forest.nodes {
+      if first.seat is :phase(low) and second.seat is :phase(high) and low < high {
+        ranking.of(a) < ranking.of(b)
+      }
     }
   }
 }
 
-spec fn beats_every_rival(slots: Slots, firm: [Edge], soft: [Edge], ours: Ranking) -> Bool {
+spec fn beats_every_rival(forest: Forest, firm: [Edge], soft: [Edge], ours: Ranking) -> Bool {
   every rival: Ranking {
-    if keeps_phases(slots, rival) and are_kept_by(firm, rival) {
+    if keeps_seats(forest, rival) and are_kept_by(firm, rival) {
       wins_first_dispute(soft, ours, rival)
     }
   }
 }
 
-spec fn within_phases(slots: Slots, edges: [Edge]) -> [Edge] {
-  edges.filter(edge => slots.all.get(edge.earlier)?.phase == slots.all.get(edge.later)?.phase)
+spec fn among_siblings(forest: Forest, edges: [Edge]) -> [Edge] {
+  edges.filter(edge => forest.nodes.get(edge.earlier)?.seat == forest.nodes.get(edge.later)?.seat)
 }
 
-proof fn disputes_are_within_phases(slots: Slots, edges: [Edge], ours: Ranking, rival: Ranking) {
-  require keeps_phases(slots, ours), keeps_phases(slots, rival)
+proof fn disputes_are_among_siblings(forest: Forest, edges: [Edge], ours: Ranking, rival: Ranking) {
+  require keeps_seats(forest, ours), keeps_seats(forest, rival)
   require every edge in edges {
-    edge.earlier < slots.all.size and edge.later < slots.all.size
+    edge.earlier < forest.nodes.size and edge.later < forest.nodes.size
   }
 
-  claim precedence.disputed(within_phases(slots, edges), ours, rival)
+  claim precedence.disputed(among_siblings(forest, edges), ours, rival)
     == precedence.disputed(edges, ours, rival)
 
   if edges.last() is some(last) {
-    disputes_are_within_phases(slots, edges[..edges.size - 1], ours, rival)
+    disputes_are_among_siblings(forest, edges[..edges.size - 1], ours, rival)
   }
 }
 
@@ -100,7 +102,7 @@ proof fn drops_are_needed(
 
   require layout.comes_from(requests, firm, soft)
   require beats_every_rival(
-    layout.slots,
+    layout.slots.forest(requests),
     firm.map(each => each.edge),
     soft.map(each => each.edge),
     ours,
@@ -128,7 +130,7 @@ proof fn allowed_rival_keeps_edges(
   rival: Ranking,
 ) {
   require layout.comes_from(requests, firm, soft), rules.is_allowed(requests, layout, rival)
-  claim keeps_phases(layout.slots, by_slot(layout, rival))
+  claim keeps_seats(layout.slots.forest(requests), by_slot(layout, rival))
   claim are_kept_by(firm.map(each => each.edge), by_slot(layout, rival))
 
   prove every each in firm { each.edge.is_kept_by(by_slot(layout, rival)) }
@@ -175,7 +177,8 @@ proof fn disputes_agree(layout: Layout, soft: [Constraint], rival: Ranking) {
 spec fn lowest_slots_go_first(slots: Slots, positions: [Size], edges: [Edge]) -> Bool {
   positions.size == slots.all.size and every high in 0..positions.size {
     every low in 0..high {
-      if slots.all[low].phase == slots.all[high].phase and positions[high] < positions[low] {
+      if slots.all[low].line.place == slots.all[high].line.place
+          and positions[high] < positions[low] {
         any edge in edges {
           edge.later == low
             and edge.holds_in(positions)
