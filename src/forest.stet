@@ -69,6 +69,11 @@ pub fn Forest.lift(self, edge: Edge) -> Edge {
   Edge { earlier: @ancestor(edge.earlier, depth), later: @ancestor(edge.later, depth) }
 }
 
+// Returns the number of edges in the route between an edge's ends, plus one if no group has both.
+pub fn Forest.distance(self, edge: Edge) -> Int {
+  @nodes[edge.earlier].depth + @nodes[edge.later].depth + 2 - 2 * @shared_groups(edge)
+}
+
 // The seats alone decide any other lifted edge.
 pub fn Forest.joins_siblings(self, lifted: Edge) -> Bool {
   @nodes[lifted.earlier].seat == @nodes[lifted.later].seat

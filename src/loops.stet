@@ -17,7 +17,7 @@ fn find_loop(slots: Slots, forest: Forest, firm: [Constraint], requests: [Reques
     }
   }
 
-  steps.map(step => Link {
+  without_detours(slots.all.size, steps, firm).map(step => Link {
     earlier: slots.all[step.edge.earlier].holder,
     later: slots.all[step.edge.later].holder,
     reason: step.reason,
@@ -25,13 +25,45 @@ fn find_loop(slots: Slots, forest: Forest, firm: [Constraint], requests: [Reques
 }
 
 // A wish that goes against the phases or a side is a conflict by itself. Any other conflict is a
-// loop of wishes among the groups of siblings.
+// loop of wishes among the groups of siblings. This takes the nearest of the first kind or the
+// deepest of the second, so that no smaller conflict lies along the attachments that are shown.
 fn find_conflict(forest: Forest, firm: [Constraint]) -> List<Constraint>? {
-  if firm.first_where(each => forest.forbids(each.lifted)) is some(backward) { return [backward] }
+  backward = firm.filter(each => forest.forbids(each.lifted))
+  if backward.min_by(each => forest.distance(each.edge)) is some(nearest) { return [nearest] }
 
-  indexes = try precedence.find_loop(forest.nodes.size, edges_of(firm))
-  indexes.map(index => firm[index])
+  deepest_first = firm.sorted_by(each => -forest.nodes[each.lifted.earlier].depth)
+  indexes = try precedence.find_loop(forest.nodes.size, edges_of(deepest_first))
+  indexes.map(index => deepest_first[index])
 }
+
+// Takes any firm wish that skips part of a loop, or that does the work of one of its attachments.
+// The loop begins with a wish, and each of its wishes begins a stretch. A wish that leads back
+// within a stretch is no shortcut, since it only agrees with the attachments there.
+fn without_detours(slot_count: Size, steps: [Step], firm: [Constraint]) -> List<Step> {
+  var stops = Map<Size, Stop>(), stretch = 0
+  var choices = Map<Edge, Step>()
+  for at, step in steps {
+    if step.reason is :wish(_) { stretch += 1 }
+    stops[step.edge.later] = Stop { at, stretch }
+    choices[step.edge] = step
+  }
+
+  for each in firm {
+    start = stops.get(each.edge.earlier) else continue
+    end = stops.get(each.edge.later) else continue
+    if start.stretch == end.stretch and end.at <= start.at { continue }
+    if choices.get(each.edge) is some(taken) and taken.reason is not :attachment(_) { continue }
+    choices[each.edge] = each.step()
+  }
+
+  all = choices.values()
+  indexes =
+    precedence.find_loop(slot_count, all.map(step => step.edge)) else panic("the steps form a loop")
+  indexes.map(index => all[index])
+}
+
+// Where a slot is on a loop.
+data Stop { at: Int, stretch: Int }
 
 fn Constraint.step(self) -> Step { Step { edge: @edge, reason: :wish(@entry_wish()) } }
 

@@ -1,25 +1,53 @@
-import registry { Attachment, Entry, Link, Place, Refusal, Registry, Rivals }
-import ./draws { Draws }
+import registry { Attachment, Entry, EntryWish, Link, Place, Refusal, Registry, Rivals, Wish }
+import ./draws { Draws, Mix }
 import ./helpers { refusal_of, registry_of }
 import ./model { Model }
 
 // With so few keys, the model can try every order.
 const key_count = 6
 
+fn place_of(attachment: Attachment) -> Place {
+  match attachment.side {
+    :before => :right_before(attachment.anchor)
+    :after => :right_after(attachment.anchor)
+  }
+}
+
 fn is_forced(model: Model, link: Link) -> Bool {
   match link.reason {
     :wish(wish) => model.wishes(:firm).has(wish) and model.ends(wish) == (link.earlier, link.later)
     :phases(low, high) =>
       low < high and model.phase(link.earlier) == low and model.phase(link.later) == high
-    :attachment(Attachment { key, side, anchor }) => {
-      ends = [model.holder(key), model.holder(anchor)]
-      place: Place = if side is :before { :right_before(anchor) } else { :right_after(anchor) }
-      model.entries.any(each => each.key == key and each.place == place)
+    :attachment(attachment) => {
+      ends = [model.holder(attachment.key), model.holder(attachment.anchor)]
+      model.entries.any(each => each.key == attachment.key and each.place == place_of(attachment))
         and ends.has(link.earlier)
         and ends.has(link.later)
         and link.earlier != link.later
     }
   }
+}
+
+fn wish_of(link: Link) -> EntryWish? {
+  if link.reason is :wish(made) { made } else { none }
+}
+
+// The entries that some links name, with nothing to order them but those links.
+fn only_what_is_shown(model: Model, links: [Link]) -> Model {
+  keys = Set.of(links.flat_map(link => [link.earlier, link.later])).keys()
+  var entries = Map.of(keys, key => (key, Entry { key, value: key }))
+  for link in links {
+    match link.reason {
+      :wish(_) | :phases(_, _) => entries[link.earlier].wishes.push(Wish.before(link.later))
+      :attachment(attachment) => {
+        key = model.holder(attachment.key) else panic("it's present")
+        anchor = model.holder(attachment.anchor) else panic("it's present")
+        entries[key].place = place_of(Attachment { ..attachment, anchor })
+      }
+    }
+  }
+
+  Model { entries: entries.values() }
 }
 
 fn expect_real_conflict(model: Model, refusal: Refusal) {
@@ -30,6 +58,16 @@ fn expect_real_conflict(model: Model, refusal: Refusal) {
       expect Set.of(links.map(link => link.earlier)).size == links.size
       for at, link in links { expect link.later == links[(at + 1) % links.size].earlier }
       expect model.shortcuts(links) == []
+
+      shown = only_what_is_shown(model, links)
+      expect not shown.can_grant(shown.wishes(:firm))
+      expect not model.can_grant(links.filter_map(link => wish_of(link)))
+      for at, link in links {
+        if link.reason is :attachment(_) {
+          rest = only_what_is_shown(model, links[..at] + links[at + 1..])
+          expect rest.can_grant(rest.wishes(:firm))
+        }
+      }
     }
     :rival_replacements(Rivals { target, first, second }) => {
       rivals = model.entries.filter(each => each.place == :instead_of(target))
@@ -57,8 +95,12 @@ fn expect_agreement(menu: Registry<Text>, model: Model, keys: [Text]) {
   expect menu.iter().map(((key, _)) => "{key}") == outcome.order
   for (key, value) in menu.iter() { expect model.value(key) == value }
 
-  registered = model.entries.map(each => each.key).sorted()
-  expect menu.waiting_replacements() == registered.filter(key => model.holder(key) is none)
+  waiting = model.entries.filter(each => model.holder(each.key) is none).sorted_by(each => each.key)
+  expect menu.waiting_replacements()
+    == waiting.filter(each => each.place is :instead_of(_)).map(each => each.key)
+  expect menu.waiting_attachments().map(each => (each.key, place_of(each)))
+    == waiting.filter(each => each.place is not :instead_of(_)).map(each => (each.key, each.place))
+
   for key in keys {
     holder = model.holder(key)
     expect menu.resolve(key) == holder
@@ -68,9 +110,10 @@ fn expect_agreement(menu: Registry<Text>, model: Model, keys: [Text]) {
 }
 
 test "each insertion agrees with the model, or shows a real conflict" {
+  set_time_limit(120s)
   var draws = Draws(each(0..3_000), key_count)
   var menu = Registry<Text>.new(), model = Model { entries: [] }
-  for arrival in draws.entries() {
+  for arrival in draws.of_mix(each(Mix.all)) {
     proposed = Model { entries: model.entries + [arrival] }
     {
       menu.insert(arrival)
@@ -85,9 +128,10 @@ test "each insertion agrees with the model, or shows a real conflict" {
 }
 
 test "each batch agrees with the model, or shows a real conflict and adds nothing" {
+  set_time_limit(120s)
   var draws = Draws(each(0..3_000), key_count)
   var menu = Registry<Text>.new(), model = Model { entries: [] }
-  for batch in draws.entries().chunks(2 + draws.rng.below(key_count)) {
+  for batch in draws.of_mix(each(Mix.all)).chunks(2 + draws.rng.below(key_count)) {
     proposed = Model { entries: model.entries + batch }
     {
       menu.insert_all(batch)
@@ -113,9 +157,28 @@ test "a loop among many firm wishes is real, and has no detour" {
   expect menu.order().is_empty()
 }
 
+test "a loop among many firm wishes and attachments is real, and has no detour" {
+  set_time_limit(120s)
+  var draws = Draws(each(0..1_500), 12), menu = Registry<Text>.new()
+  var model = Model { entries: draws.grove().map(each => Entry { ..each, wishes: [] }) }
+
+  // Wishes that conflict by themselves are mostly left out, since they'd hide the longer loops.
+  for _ in 0..4 + draws.rng.below(20) {
+    owner = draws.rng.below(model.entries.size)
+    wish = Wish.before(draws.keys[draws.rng.below(draws.keys.size)])
+    made = EntryWish { owner: model.entries[owner].key, wish }
+    if draws.rng.below(40) == 0 or model.can_grant([made]) {
+      model.entries[owner].wishes.push(wish)
+    }
+  }
+
+  menu.insert_all(model.entries) catch refusal { expect_real_conflict(model, refusal) }
+  expect menu.order().is_empty() != model.can_grant(model.wishes(:firm))
+}
+
 test "entries that are accepted in one order are accepted in any, with the same result" {
   var draws = Draws(each(0..1_000), key_count), accepted = List<Entry<Text>>()
-  for arrival in draws.entries() {
+  for arrival in draws.of_mix(each(Mix.all)) {
     if refusal_of(accepted + [arrival]) == "accepted" { accepted.push(arrival) }
   }
 

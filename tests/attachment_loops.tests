@@ -85,3 +85,10 @@ test "a loop leaves out the attachments above the entries that it passes through
     == `firm wishes form a loop: m -> w ("w" must come after "m"), `
       + `w -> n ("w" must come before "n"), n -> m ("n" is attached right after "m")`
 }
+
+test "a loop leaves out an attachment if a firm wish makes it needless" {
+  share = entry("share", [Wish.after("save"), Wish.before("save_as"), Wish.before("save")])
+  var menu = registry_of([entry("save"), right_after("save_as", "save")])
+  expect menu.insert(share) fails :firm_loop(links)
+    and links.map(link => link.earlier).sorted() == ["save", "share"]
+}

@@ -1,7 +1,7 @@
 // Draws random entries. Each test run has only a few keys and phases, so that entries often name
 // each other and share a phase, but it takes them from the awkward ones.
 import random { Rng }
-import registry { Entry, Wish }
+import registry { Entry, Place, Wish }
 
 // Many of these would be equal if they were trimmed, cut short, normalized or folded to one case.
 const awkward_keys: List<Text> = ["a", "b", "c", "d", "e", "f", "A", "B", "9", "09", "10"]
@@ -65,6 +65,57 @@ pub fn Draws.entries(edit self) -> List<Entry<Text>> {
   var entries = keys.map(key => @entry(key))
   @rng.shuffle(edit entries)
   entries
+}
+
+// The same, but about half of those in a phase are attached to a key instead, so many have to wait,
+// and some form circles.
+pub fn Draws.attached_entries(edit self) -> List<Entry<Text>> {
+  var entries = @entries()
+  for edit each in entries {
+    if each.place is :phase(_) and @rng.below(2) == 0 {
+      anchor = @key()
+      each.place = @attachment_to(anchor)
+    }
+  }
+
+  entries
+}
+
+// Entries that are all present in the end, since each is only attached to or replaces an earlier
+// key.
+pub fn Draws.grove(edit self) -> List<Entry<Text>> {
+  var entries = List<Entry<Text>>()
+  for at, key in copy @keys {
+    var next = @entry(key)
+    if at == 0 {
+      next.place = :phase(@phases[0])
+    } else if next.place is :instead_of(_) and @rng.below(2) == 0 {
+      next.place = :instead_of(@keys[at - 1])
+    } else if next.place is :instead_of(_) or @rng.below(3) > 0 {
+      anchor = @keys[@rng.below(at)]
+      next.place = @attachment_to(anchor)
+    }
+
+    entries.push(next)
+  }
+
+  @rng.shuffle(edit entries)
+  entries
+}
+
+fn Draws.attachment_to(edit self, anchor: Text) -> Place {
+  if @rng.below(2) == 0 { :right_before(anchor) } else { :right_after(anchor) }
+}
+
+// Entries of each kind that the model is compared on.
+pub type Mix = unattached | attached | grove
+
+pub fn Draws.of_mix(edit self, mix: Mix) -> List<Entry<Text>> {
+  match mix {
+    :unattached => @entries()
+    :attached => @attached_entries()
+    :grove => @grove()
+  }
 }
 
 // A ring of firm wishes in one phase, with more wishes across it. The keys that the ring has no
