@@ -57,4 +57,17 @@ fn main() {
   var line = entries(batch_size, _ => [])
   for number in 1..batch_size { line[number].place = :instead_of(key(number - 1)) }
   time_batch("line of replacements", line)
+
+  var nested = entries(batch_size, _ => [Wish.after(key(0))])
+  nested[0].wishes.clear()
+  for number in 1..batch_size { nested[number].place = :right_after(key(number - 1)) }
+  time_batch("chain of attachments", nested)
+  time(
+    "attached one at a time",
+    (edit steps) => for entry in nested[..1_000] { steps.insert(entry) },
+  )
+
+  var grouped = copy tangle
+  for number in 100..contested_size { grouped[number].place = :right_before(key(rng.below(100))) }
+  time_batch("soft tangle of groups", grouped)
 }

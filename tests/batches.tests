@@ -1,5 +1,5 @@
 import registry { Entry, Registry, Wish }
-import ./helpers { entry, registry_of, replacement }
+import ./helpers { entry, registry_of, replacement, right_after, right_before }
 
 test "a batch with a conflict adds nothing" {
   var menu = registry_of([entry("a")])
@@ -31,6 +31,30 @@ test "a long line of replacements leaves only its last" {
   var menu = registry_of([entry("0")])
   menu.insert_all(List.filled_by(large, number => replacement("{number + 1}", "{number}")))
   expect menu.order() == ["{large}"] and menu.get("0") == "{large}"
+}
+
+test "a long chain of attachments is ordered, and a wish against it shows every one" {
+  var menu = registry_of([entry("0")])
+  menu.insert_all(List.filled_by(large, number => {
+    right_after("{number + 1}", "{number}", [Wish.after("0")])
+  }))
+
+  expect menu.order() == List.filled_by(large + 1, number => "{number}")
+
+  wishes = [Wish.after("1"), Wish.before("{large}")]
+  expect menu.insert(entry("between", wishes)) fails :firm_loop(links)
+    and links.count(link => link.reason is :attachment(_)) == large - 1
+}
+
+test "a long chain of attachments waits, and can't be closed into a circle" {
+  var menu = registry_of([])
+  menu.insert_all(List.filled_by(large, number => right_before("{number}", "{number + 1}")))
+  expect menu.waiting_attachments().size == large
+  expect menu.insert(replacement("{large}", "0")) fails :attachment_loop(steps)
+    and steps.size == large + 1
+
+  menu.insert(entry("{large}"))
+  expect menu.order() == List.filled_by(large + 1, number => "{number}")
 }
 
 unique type Connection { port: Int }
