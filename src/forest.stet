@@ -65,6 +65,7 @@ fn Forest.shared_groups(self, edge: Edge) -> Size {
 // them apart. Returns that edge. Its ends have the same anchor or none, or one is the other's
 // anchor.
 pub fn Forest.lift(self, edge: Edge) -> Edge {
+  if @nodes[edge.earlier].depth == 0 and @nodes[edge.later].depth == 0 { return edge }
   depth = @shared_groups(edge)
   Edge { earlier: @ancestor(edge.earlier, depth), later: @ancestor(edge.later, depth) }
 }
@@ -110,10 +111,18 @@ pub fn Forest.route(self, start: Size, end: Size) -> List<Edge> {
   up + down.reversed()
 }
 
+// Whether one of an edge's ends is the other's anchor.
+pub fn Forest.is_attachment(self, edge: Edge) -> Bool {
+  @nodes[edge.earlier].seat.anchor() == edge.later
+    or @nodes[edge.later].seat.anchor() == edge.earlier
+}
+
 // Returns all of the nodes in order, with each group in one piece and siblings in order of rank.
 pub fn Forest.flatten(self, ranks: [Size]) -> List<Size> {
   var order = List<Size>.filled_by(@nodes.size, node => node)
   order.sort_by(node => (-@nodes[node].depth, @nodes[node].own_phase(), ranks[node]))
+  if @nodes.all(node => node.depth == 0) { return order }
+
   positions = @place(order, @measure(order))
   order.sort_by(node => positions[node])
   order

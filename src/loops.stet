@@ -1,27 +1,23 @@
 // Finds firm wishes that can't all hold, and shows them as a loop.
 part of layout
 
-// One link of a loop, between two slots.
-data Step { edge: Edge, reason: Reason }
+// One link of a loop: a wish, or an attachment or two phases that the seats give.
+type Step = wish(Constraint) | seats(Edge)
+
+fn Step.edge(self) -> Edge {
+  match self {
+    :wish(constraint) => constraint.edge
+    :seats(edge) => edge
+  }
+}
 
 fn find_loop(slots: Slots, forest: Forest, firm: [Constraint], requests: [Request]) -> List<Link>? {
-  culprits = try find_conflict(forest, firm)
-
-  // Attachments and phases lead from the end of each wish to the start of the next.
-  var steps = List<Step>()
-  for at, culprit in culprits {
-    next = culprits[(at + 1) % culprits.size]
-    steps.push(culprit.step())
-    for edge in forest.route(culprit.edge.later, next.edge.earlier) {
-      steps.push(Step { edge, reason: reason_for(slots, forest, edge, requests) })
-    }
+  steps = steps_through(forest, try find_conflict(forest, firm))
+  if steps.any(step => step is :seats(edge) and forest.is_attachment(edge)) {
+    links_for(slots, forest, without_detours(forest, steps, firm), requests)
+  } else {
+    links_for(slots, forest, steps, requests)
   }
-
-  without_detours(slots.all.size, steps, firm).map(step => Link {
-    earlier: slots.all[step.edge.earlier].holder,
-    later: slots.all[step.edge.later].holder,
-    reason: step.reason,
-  })
 }
 
 // A wish that goes against the phases or a side is a conflict by itself. Any other conflict is a
@@ -31,41 +27,76 @@ fn find_conflict(forest: Forest, firm: [Constraint]) -> List<Constraint>? {
   backward = firm.filter(each => forest.forbids(each.lifted))
   if backward.min_by(each => forest.distance(each.edge)) is some(nearest) { return [nearest] }
 
-  deepest_first = firm.sorted_by(each => -forest.nodes[each.lifted.earlier].depth)
-  indexes = try precedence.find_loop(forest.nodes.size, edges_of(deepest_first))
-  indexes.map(index => deepest_first[index])
+  var deepest_first = List<Size>.filled_by(firm.size, at => at)
+  deepest_first.sort_by(at => -forest.nodes[firm[at].lifted.earlier].depth)
+  indexes = try precedence.find_loop(forest.nodes.size, deepest_first.map(at => firm[at].lifted))
+  indexes.map(index => firm[deepest_first[index]])
+}
+
+// Attachments and phases lead from the end of each wish to the start of the next.
+fn steps_through(forest: Forest, wishes: [Constraint]) -> List<Step> {
+  var steps = List<Step>()
+  for at, wish in wishes {
+    next = wishes[if at + 1 < wishes.size { at + 1 } else { 0 }]
+    steps.push(:wish(wish))
+    for edge in forest.route(wish.edge.later, next.edge.earlier) { steps.push(:seats(edge)) }
+  }
+
+  steps
 }
 
 // Takes any firm wish that skips part of a loop, or that does the work of one of its attachments.
 // The loop begins with a wish, and each of its wishes begins a stretch. A wish that leads back
 // within a stretch is no shortcut, since it only agrees with the attachments there.
-fn without_detours(slot_count: Size, steps: [Step], firm: [Constraint]) -> List<Step> {
-  var stops = Map<Size, Stop>(), stretch = 0
-  var choices = Map<Edge, Step>()
+fn without_detours(forest: Forest, steps: [Step], firm: [Constraint]) -> List<Step> {
+  var stops = Map<Size, Stop>(), choices = Map<Edge, Step>(), stretch = 0
   for at, step in steps {
-    if step.reason is :wish(_) { stretch += 1 }
-    stops[step.edge.later] = Stop { at, stretch }
-    choices[step.edge] = step
+    if step is :wish(_) { stretch += 1 }
+    stops[step.edge().later] = Stop { at, stretch }
+    choices[step.edge()] = step
   }
 
   for each in firm {
     start = stops.get(each.edge.earlier) else continue
     end = stops.get(each.edge.later) else continue
-    if start.stretch == end.stretch and end.at <= start.at { continue }
-    if choices.get(each.edge) is some(taken) and taken.reason is not :attachment(_) { continue }
-    choices[each.edge] = each.step()
+    leads_back = start.stretch == end.stretch and end.at <= start.at
+    if not leads_back and choices.get(each.edge) is not some(:wish(_)) {
+      choices[each.edge] = :wish(each)
+    }
   }
 
   all = choices.values()
-  indexes =
-    precedence.find_loop(slot_count, all.map(step => step.edge)) else panic("the steps form a loop")
-  indexes.map(index => all[index])
+  indexes = precedence.find_loop(forest.nodes.size, all.map(step => step.edge()))
+    else panic("the steps form a loop")
+  tightest = indexes.map(index => all[index])
+  wishes = tightest.filter_map(step => if step is :wish(wish) { wish } else { none })
+  if find_conflict(forest, wishes) is none { panic("a shortcut leaves a conflict") }
+  tightest
 }
 
 // Where a slot is on a loop.
 data Stop { at: Int, stretch: Int }
 
-fn Constraint.step(self) -> Step { Step { edge: @edge, reason: :wish(@entry_wish()) } }
+fn links_for(slots: Slots, forest: Forest, steps: [Step], requests: [Request]) -> List<Link> {
+  if not joins_up(steps) { panic("each route ends where the next wish starts") }
+  steps.map(step => link_for(slots, forest, step, requests))
+}
+
+fn joins_up(steps: [Step]) -> Bool {
+  steps[steps.size - 1].edge().later == steps[0].edge().earlier
+    and every at in 1..steps.size { steps[at - 1].edge().later == steps[at].edge().earlier }
+}
+
+fn link_for(slots: Slots, forest: Forest, step: Step, requests: [Request]) -> Link {
+  Link {
+    earlier: slots.all[step.edge().earlier].holder,
+    later: slots.all[step.edge().later].holder,
+    reason: match step {
+      :wish(constraint) => :wish(constraint.entry_wish())
+      :seats(edge) => reason_for(slots, forest, edge, requests)
+    },
+  }
+}
 
 // Returns the attachment or the phases that one edge of a route follows.
 fn reason_for(slots: Slots, forest: Forest, edge: Edge, requests: [Request]) -> Reason {
