@@ -9,7 +9,7 @@ part laws
 import ./src/conflicts
 import ./src/layout { Layout, settle }
 import ./src/refusals
-import ./src/requests { Request, have_different_keys, is_registered }
+import ./src/requests { Request, describes, have_different_keys, is_registered }
 import ./src/rules
 
 pub type Place = requests.Place
@@ -53,6 +53,7 @@ pub type Registry<Value: Owned> {
   claim identical(@layout, settle(@requests))
   claim every key: Text { @values.has(key) == is_registered(@requests, key) }
   claim conflicts.replacements_agree(@requests)
+  claim conflicts.attachments_agree(@requests)
   claim rules.firm_wishes_hold(@requests, @layout)
   claim rules.broken_wishes_are_listed(@requests, @layout)
   claim rules.listed_wishes_are_broken(@layout)
@@ -61,6 +62,9 @@ pub type Registry<Value: Owned> {
   claim rules.places_are_given(@requests, @layout)
   claim rules.absent_keys_have_no_place(@requests, @layout)
   claim rules.phases_are_in_order(@requests, @layout)
+  claim rules.keeps_places(@requests, @layout)
+  claim rules.attached_entries_stay_close(@requests, @layout)
+  claim rules.groups_keep_phases(@requests, @layout)
   claim rules.keys_settle_ties(@requests, @layout)
   claim rules.order_has_no_extras(@requests, @layout)
   claim rules.order_loses_nothing(@requests, @layout)
@@ -200,9 +204,31 @@ pub fn Registry.waiting_replacements(self) -> List<Text> {
 
 // Returns the attached entries whose anchors aren't present yet, sorted by their own keys.
 pub fn Registry.waiting_attachments(self) -> List<Attachment> {
-  @requests
-    .filter(request => @position(request.key) is none)
-    .filter_map(request => request.attachment())
+  claim every listed in result {
+    @position(listed.key) is none and any request in @requests { describes(listed, request) }
+  }
+
+  claim every request in @requests {
+    if request.place is :right_before(_) | :right_after(_) and @position(request.key) is none {
+      any listed in result { describes(listed, request) }
+    }
+  }
+
+  claim result.strictly_sorted((a, b) => a.key < b.key)
+
+  var waiting = List<Attachment>()
+  for at, request in @requests {
+    invariant waiting.strictly_sorted((a, b) => a.key < b.key)
+    invariant every listed in waiting {
+      any done in @requests[..at] { done.key == listed.key }
+    }
+
+    if @position(request.key) is none and request.attachment() is some(attachment) {
+      waiting.push(attachment)
+    }
+  }
+
+  waiting
 }
 
 // Visits the present entries in their settled order, as in `for (key, value) in menu.iter()`.

@@ -1,8 +1,10 @@
 // What has to be true of some entries for a refusal of them to be right. It's stated of the entries
 // as they were given, and shares nothing with the code that looks for conflicts.
+import ./layout { Layout }
 import ./lines { Line }
 import ./refusals { Link, Placement, Refusal, Rivals }
-import ./requests { EntryWish, Request, anchor_of, base_of, replaces }
+import ./requests { Attachment, EntryWish, Place, Request, replaces }
+import ./rules
 
 pub spec fn is_real(requests: [Request], refusal: Refusal) -> Bool {
   match refusal {
@@ -22,13 +24,25 @@ pub spec fn is_replacement_loop(requests: [Request], keys: [Text]) -> Bool {
 }
 
 pub spec fn is_attachment_loop(requests: [Request], steps: [Placement]) -> Bool {
+  is_circle(requests, steps)
+    and any step in steps { step.place is :right_before(_) | :right_after(_) }
+}
+
+pub spec fn is_circle(requests: [Request], steps: [Placement]) -> Bool {
   steps.size > 0
     and (every step in steps {
       any request in requests { request.key == step.key and request.place == step.place }
     })
-    and (every at in 1..steps.size { base_of(steps[at - 1].place) == steps[at].key })
-    and base_of(steps[steps.size - 1].place) == steps[0].key
-    and any step in steps { anchor_of(step.place) is not none }
+    and (every at in 1..steps.size { names(steps[at - 1].place, steps[at].key) })
+    and names(steps[steps.size - 1].place, steps[0].key)
+}
+
+spec fn names(place: Place, key: Text) -> Bool {
+  place == :instead_of(key) or place == :right_before(key) or place == :right_after(key)
+}
+
+pub spec fn attachments_agree(requests: [Request]) -> Bool {
+  every steps: List<Placement> { not is_attachment_loop(requests, steps) }
 }
 
 // No two entries replace the same key, and no replacements form a loop.
@@ -40,14 +54,26 @@ pub spec fn replacements_agree(requests: [Request]) -> Bool {
   }) and every keys: List<Text> { not is_replacement_loop(requests, keys) }
 }
 
+// A loop that follows an attachment needn't be a conflict, since a wish may agree with it. So this
+// also says that no way to lay the entries out would grant all of the wishes that are shown.
 pub spec fn is_firm_loop(requests: [Request], links: [Link]) -> Bool {
   links.size > 0
     and (every link in links { is_forced(requests, link) })
     and (every at in 1..links.size { links[at - 1].later == links[at].earlier })
     and links[links.size - 1].later == links[0].earlier
+    and every layout: Layout {
+      if rules.keeps_places(requests, layout) { has_all_but_breaks_one(layout, links) }
+    }
 }
 
-// Both of a link's ends are present entries, and its reason really puts them in that order.
+// Every entry of the loop is present, and one of its wishes doesn't hold.
+pub spec fn has_all_but_breaks_one(layout: Layout, links: [Link]) -> Bool {
+  (every link in links { layout.position(link.earlier) is not none }) and any link in links {
+    link.reason is :wish(made) and not rules.is_respected(layout, made.owner, made.wish)
+  }
+}
+
+// Both of a link's ends hold their places, and its reason is really about them.
 pub spec fn is_forced(requests: [Request], link: Link) -> Bool {
   any earlier: Line {
     any later: Line { is_forced_between(requests, link, earlier, later) }
@@ -62,8 +88,18 @@ pub spec fn is_forced_between(requests: [Request], link: Link, earlier: Line, la
     and match link.reason {
       :phases(low, high) =>
         low < high and earlier.place == :phase(low) and later.place == :phase(high)
-      :attachment(_) => true
+      :attachment(attachment) =>
+        ties(attachment, earlier, later) or ties(attachment, later, earlier)
       :wish(made) => is_firm_wish(requests, made) and asks_for(made, earlier, later)
+    }
+}
+
+spec fn ties(attachment: Attachment, attached: Line, anchor: Line) -> Bool {
+  attached.keys.first() == attachment.key
+    and anchor.keys.has(attachment.anchor)
+    and match attachment.side {
+      :before => attached.place == :right_before(attachment.anchor)
+      :after => attached.place == :right_after(attachment.anchor)
     }
 }
 
@@ -87,5 +123,11 @@ pub proof fn stays_real_in_any_order(a: [Request], b: [Request], refusal: Refusa
 
   prove every line: Line {
     if line.is_in(a) { line.is_in(b) }
+  }
+
+  prove every layout: Layout {
+    if rules.keeps_places(b, layout) { rules.keeps_places(a, layout) }
+  } by {
+    rules.fewer_entries_keep_places(b, a, layout)
   }
 }

@@ -1,34 +1,97 @@
 // Follows attachments and replacements, to find which entries lead to one that's in a phase.
+part proofs/depths
+
+import ./conflicts
 import ./precedence { Edge }
+import ./ranking { lists_each_once }
 import ./refusals { Placement, Refusal }
-import ./requests { Place, Request, anchor_of, base_of }
+import ./requests { Place, Request, anchor_of, base_of, have_different_keys, replaces }
 
 // Maps the key of each present entry to the number of attachments on its way to a phase.
 pub type Depths = Map<Text, Size>
 
+pub spec fn has_no_attachments(requests: [Request]) -> Bool {
+  every request in requests { anchor_of(request.place) is none }
+}
+
+pub spec fn are_depths_of(requests: [Request], depths: Depths) -> Bool {
+  every request in requests { has_depth(request, depths) }
+}
+
+pub spec fn has_depth(request: Request, depths: Depths) -> Bool {
+  match request.place {
+    :phase(_) => depths.get(request.key) == 0
+    :instead_of(target) => depths.get(request.key) == depths.get(target)
+    :right_before(anchor) | :right_after(anchor) => if depths.get(anchor) is some(above) {
+      depths.get(request.key) is some(depth) and depth == above + 1
+    } else {
+      not depths.has(request.key)
+    }
+  }
+}
+
 // The caller has ruled out loops of replacements alone. Only attachments need depths, so if there
 // are none, this does no work and returns no depths.
 pub fn depths_of(requests: [Request]) -> Depths fails Refusal {
+  proved require have_different_keys(requests)
+  proved require conflicts.replacements_agree(requests)
+  claim if fails refusal { conflicts.is_real(requests, refusal) }
+  claim if succeeds { conflicts.attachments_agree(requests) }
+  claim if succeeds {
+    has_no_attachments(requests) or are_depths_of(requests, result)
+  }
+
   var depths = Depths()
   if requests.all(request => anchor_of(request.place) is none) { return depths }
 
   edges = edges_to_bases(requests)
   if precedence.find_loop(requests.size, edges) is some(indexes) {
-    circle = indexes.map(index => edges[index].earlier)
-    fail :attachment_loop(circle.map(at => Placement {
-      key: requests[at].key,
-      place: requests[at].place,
-    }))
+    fail :attachment_loop(placements(requests, edges, indexes))
   }
 
-  ranks = precedence.ranks(requests.size, edges)
-  var bases_first = List<Size>.filled_by(requests.size, at => at)
-  bases_first.sort_by(at => -ranks[at])
-  for at in bases_first {
+  order = bases_first(requests, edges)
+  prove every steps: List<Placement> { not conflicts.is_attachment_loop(requests, steps) } by {
+    if conflicts.is_attachment_loop(requests, steps) {
+      order_rules_out_loop(requests, order, steps)
+    }
+  }
+
+  for done, at in order {
+    invariant every key, _ in depths {
+      any turn in 0..done { requests[order[turn]].key == key }
+    }
+
+    invariant every turn in 0..done { has_depth(requests[order[turn]], depths) }
+
     if depth_of(requests[at].place, depths) is some(depth) { depths[requests[at].key] = depth }
   }
 
   depths
+}
+
+fn placements(requests: [Request], edges: [Edge], indexes: [Int]) -> List<Placement> {
+  proved require conflicts.replacements_agree(requests), are_edges_to_bases(requests, edges)
+  proved require precedence.is_loop(edges, indexes)
+  claim conflicts.is_attachment_loop(requests, result)
+
+  steps = indexes.map(index => {
+    request = requests[edges[index].earlier]
+    Placement { key: request.key, place: request.place }
+  })
+
+  proof circle_has_attachment(requests, steps)
+  steps
+}
+
+// Returns the indexes of the requests, each after that of the one which it names.
+fn bases_first(requests: [Request], edges: [Edge]) -> List<Size> {
+  proved require are_edges_to_bases(requests, edges)
+  claim has_bases_first(requests, result)
+
+  ranks = precedence.ranks(requests.size, edges)
+  var order = List<Size>.filled_by(requests.size, at => at)
+  order.sort_by(at => -ranks[at])
+  order
 }
 
 // Returns an entry's depth, given that of the key which it names, or none if it has to wait.
@@ -42,11 +105,28 @@ fn depth_of(place: Place, depths: Depths) -> Size? {
 
 // An edge leads from each request to the one that it replaces or is attached to, if that's here.
 fn edges_to_bases(requests: [Request]) -> List<Edge> {
+  proved require have_different_keys(requests)
+  claim are_edges_to_bases(requests, result)
+
   var indexes = Map<Text, Size>()
-  for at, request in requests { indexes[request.key] = at }
+  for at, request in requests {
+    invariant every key, index in indexes { index < at and requests[index].key == key }
+    invariant every index in 0..at { indexes.get(requests[index].key) == index }
+
+    indexes[request.key] = at
+  }
 
   var edges = List<Edge>()
   for at, request in requests {
+    invariant every edge in edges { names(requests, edge.earlier, edge.later) }
+    invariant every a in 0..at {
+      every b in 0..requests.size {
+        if names(requests, a, b) {
+          any edge in edges { edge.earlier == a and edge.later == b }
+        }
+      }
+    }
+
     if base_of(request.place) is some(base) and indexes.get(base) is some(base_at) {
       edges.push(Edge { earlier: at, later: base_at })
     }

@@ -1,8 +1,12 @@
 // Works out the order from the requests alone.
-part loops, proofs/layout
+part loops, proofs/layout, proofs/groups, proofs/loops
 
 import ./conflicts
-import ./forest { Forest }
+import ./forest as forests {
+  Forest, Node, are_close, is_in_group, keeps_groups, keeps_phases, keeps_ranks, keeps_seats,
+  stands_for,
+}
+import ./lines { Line }
 import ./precedence { Edge, are_kept_by, wins_first_dispute }
 import ./ranking { Ranking }
 import ./refusals { Link, Reason, Refusal }
@@ -38,6 +42,7 @@ pub fn settle(requests: [Request]) -> Layout fails Refusal {
   claim terminates
   claim if fails refusal { conflicts.is_real(requests, refusal) }
   claim if succeeds { conflicts.replacements_agree(requests) }
+  claim if succeeds { conflicts.attachments_agree(requests) }
   claim if succeeds { rules.firm_wishes_hold(requests, result) }
   claim if succeeds { rules.broken_wishes_are_listed(requests, result) }
   claim if succeeds { rules.listed_wishes_are_broken(result) }
@@ -46,6 +51,9 @@ pub fn settle(requests: [Request]) -> Layout fails Refusal {
   claim if succeeds { rules.places_are_given(requests, result) }
   claim if succeeds { rules.absent_keys_have_no_place(requests, result) }
   claim if succeeds { rules.phases_are_in_order(requests, result) }
+  claim if succeeds { rules.keeps_places(requests, result) }
+  claim if succeeds { rules.attached_entries_stay_close(requests, result) }
+  claim if succeeds { rules.groups_keep_phases(requests, result) }
   claim if succeeds { rules.keys_settle_ties(requests, result) }
   claim if succeeds { rules.order_has_no_extras(requests, result) }
   claim if succeeds { rules.order_loses_nothing(requests, result) }
@@ -57,9 +65,7 @@ pub fn settle(requests: [Request]) -> Layout fails Refusal {
 
   soft = constraints(slots, forest, requests, :soft)
   kept = edges_to_keep(forest, edges_of(firm), edges_of(soft))
-  order = forest.flatten(precedence.ranks(slots.all.size, kept))
-  slot_positions = positions_in(order)
-  prove every slot in 0..order.size { order.get(slot_positions[slot]) == slot }
+  (order, slot_positions) = arrange(forest, kept)
 
   layout = Layout {
     order: order.map(slot => slots.all[slot].holder),
@@ -70,9 +76,12 @@ pub fn settle(requests: [Request]) -> Layout fails Refusal {
 
   proof broken_edges_are_broken_wishes(layout, wishes_of(requests, :soft), soft)
   spec ours = Ranking { ranks: layout.slot_positions }
-  prove are_kept_by(kept, ours)
-  proof drops_are_needed(requests, layout, firm, soft)
-  proof ties_go_by_key(requests, layout, kept)
+  proof firm_edges_hold(forest, firm, kept, ours)
+  proof places_are_kept(requests, layout, forest.nodes)
+  proof attached_slots_stay_close(requests, layout, forest.nodes)
+  proof attached_slots_keep_phases(requests, layout, forest.nodes)
+  proof drops_are_needed(requests, layout, forest, firm, soft)
+  proof ties_go_by_key(requests, layout, forest.nodes, kept)
   layout
 }
 
@@ -83,6 +92,8 @@ fn constraints(
   strength: Strength,
 ) -> List<Constraint> {
   from requests
+  proved require forest.nodes.size == slots.all.size
+  claim every each in result { each.is_lifted_in(forest.nodes) }
   claim every request in requests {
     every wish in request.wishes {
       if wish.strength == strength { is_covered(slots, request.key, wish, result) }
@@ -143,6 +154,7 @@ fn edges_of(constraints: [Constraint]) -> List<Edge> { constraints.map(each => e
 
 // The seats alone decide an edge that isn't between siblings, so it mustn't sway their order.
 fn edges_to_keep(forest: Forest, firm: [Edge], soft: [Edge]) -> List<Edge> {
+  proved require every edge in soft { are_close(forest.nodes, edge) }
   claim every edge in firm {
     if forest.joins_siblings(edge) { result.has(edge) }
   }
@@ -152,7 +164,7 @@ fn edges_to_keep(forest: Forest, firm: [Edge], soft: [Edge]) -> List<Edge> {
   }
 
   claim every ours: Ranking {
-    if are_kept_by(result, ours) and keeps_seats(forest, ours) {
+    if are_kept_by(result, ours) and keeps_seats(forest.nodes, ours) {
       beats_every_rival(forest, firm, soft, ours)
     }
   }
@@ -162,7 +174,7 @@ fn edges_to_keep(forest: Forest, firm: [Edge], soft: [Edge]) -> List<Edge> {
 
   prove every ours: Ranking {
     every rival: Ranking {
-      if keeps_seats(forest, ours) and keeps_seats(forest, rival) {
+      if keeps_seats(forest.nodes, ours) and keeps_seats(forest.nodes, rival) {
         precedence.disputed(soft_within, ours, rival) == precedence.disputed(soft, ours, rival)
       }
     }
@@ -171,6 +183,30 @@ fn edges_to_keep(forest: Forest, firm: [Edge], soft: [Edge]) -> List<Edge> {
   }
 
   precedence.with_compatible(forest.nodes.size, firm_within, soft_within)
+}
+
+// Returns the slots in their final order, and each one's position there. The edges have no loop.
+fn arrange(forest: Forest, edges: [Edge]) -> (List<Size>, List<Size>) {
+  proved require every edge in edges { are_siblings(forest.nodes, edge) }
+  claim are_inverses(result.0, result.1), result.1.size == forest.nodes.size
+  claim keeps_seats(forest.nodes, Ranking { ranks: result.1 })
+  claim are_kept_by(edges, Ranking { ranks: result.1 })
+  claim lowest_slots_go_first(forest.nodes, result.1, edges)
+
+  ranks = precedence.ranks(forest.nodes.size, edges)
+  order = forest.flatten(ranks)
+  positions = positions_in(order)
+  prove are_inverses(order, positions)
+  spec ours = Ranking { ranks: positions }
+  prove ours.is_given_by(order)
+  prove keeps_ranks(forest.nodes, ranks, ours)
+  prove every a, first in forest.nodes {
+    every b, second in forest.nodes {
+      if first.seat == second.seat { (ranks[a] < ranks[b]) == (positions[a] < positions[b]) }
+    }
+  }
+
+  (order, positions)
 }
 
 fn positions_in(order: [Size]) -> List<Size> {

@@ -1,4 +1,4 @@
-// Defines, for claims, which entries are present and who holds each one's place.
+// Defines, for claims, who holds each entry's place.
 import ./requests { Place, Request, is_replaced, replaces }
 
 // The keys that share one place in the order: an entry that replaces nothing, then its replacement,

@@ -62,6 +62,13 @@ pub fn Request.attachment(self) -> Attachment? {
   }
 }
 
+pub spec fn describes(attachment: Attachment, request: Request) -> Bool {
+  attachment.key == request.key and match attachment.side {
+    :before => request.place == :right_before(attachment.anchor)
+    :after => request.place == :right_after(attachment.anchor)
+  }
+}
+
 pub spec fn have_different_keys(requests: [Request]) -> Bool {
   every j in 0..requests.size {
     every i in 0..j { requests[i].key != requests[j].key }

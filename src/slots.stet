@@ -2,12 +2,14 @@
 part proofs/slots
 
 import ./conflicts
-import ./depths { depths_of }
+import ./depths { Depths, are_depths_of, depths_of, has_no_attachments }
 import ./forest { Forest, Node, Seat }
 import ./lines { Line }
 import ./precedence { Edge }
 import ./refusals { Refusal, Rivals }
-import ./requests { Place, Request, Wish, have_different_keys, is_registered, is_replaced }
+import ./requests {
+  Place, Request, Wish, anchor_of, have_different_keys, is_registered, is_replaced,
+}
 
 // A place in the order, the index of the request that made it, and the key of the entry that holds
 // it.
@@ -37,8 +39,8 @@ pub fn Slots.of(requests: [Request]) -> Slots fails Refusal {
   }
 
   claim if succeeds { conflicts.replacements_agree(requests) }
-  claim if succeeds { result.are_in_order_of(requests) }
-  claim if succeeds { result.keeps_originals_apart(requests) }
+  claim if succeeds { conflicts.attachments_agree(requests) }
+  claim if succeeds { result.are_made_by(requests) and result.have_depths() }
   claim if succeeds {
     every key, slot in result.by_key {
       is_registered(requests, key)
@@ -58,14 +60,16 @@ pub fn Slots.of(requests: [Request]) -> Slots fails Refusal {
     }
 
     invariant every done in requests[..at] {
-      if done.place is :phase(_) { slots.gives_place(done) }
+      if done.place is :phase(_) or (anchor_of(done.place) is not none and depths.has(done.key)) {
+        slots.by_key.has(done.key)
+      }
     }
 
     invariant every slot in slots.all { slot.line.is_in(requests) }
 
     // Each original gets a new slot, and `add` leaves the earlier ones alone.
-    invariant slots.keeps_originals_apart(requests[..at])
-    invariant slots.are_in_order_of(requests[..at])
+    invariant slots.are_made_by(requests[..at])
+    invariant every slot in slots.all { slot.has_depth_from(depths) }
 
     match request.place {
       :phase(_) => slots.add(request, at, 0, successors)
@@ -76,6 +80,7 @@ pub fn Slots.of(requests: [Request]) -> Slots fails Refusal {
     }
   }
 
+  proof depths_are_kept(slots, requests, depths)
   slots
 }
 
@@ -90,6 +95,8 @@ fn Slots.add(edit self, request: Request, origin: Size, depth: Size, successors:
   claim only_line_was_added(old self, @by_key, original, successors)
   claim (old @all).is_prefix_of(@all)
   claim @all.size == old @all.size + 1
+  claim @all[old @all.size].origin == origin and @all[old @all.size].depth == depth
+  claim @all[old @all.size].line.place == request.place
   claim is_line_from(successors, original, @all[old @all.size].line.keys)
 
   var holder = request.key[..]
@@ -186,6 +193,9 @@ pub fn Slots.edge_for(self, owner: Str, wish: Wish) -> Edge? {
 
 // Returns the forest that has a node for each slot.
 pub fn Slots.forest(self, requests: [Request]) -> Forest {
+  proved require @are_made_by(requests), @have_depths()
+  claim @are_seated_in(result.nodes)
+
   Forest(@all.map(slot => Node {
     seat: @seat_for(requests[slot.origin].place) else panic("a present entry's anchor is present"),
     depth: slot.depth,
@@ -206,28 +216,39 @@ pub spec fn Slots.gives_place(self, request: Request) -> Bool {
   match request.place {
     :phase(_) => @by_key.has(request.key)
     :instead_of(target) => @by_key.get(request.key) == @by_key.get(target)
-    :right_before(anchor) | :right_after(anchor) => @by_key.has(request.key) == @by_key.has(anchor)
+    :right_before(anchor) | :right_after(anchor) =>
+      @by_key.has(request.key) or not @by_key.has(anchor)
   }
 }
 
-pub spec fn Slots.keeps_originals_apart(self, requests: [Request]) -> Bool {
-  every a in requests {
-    every b in requests {
-      if a.place is :phase(_) and b.place is :phase(_) and a.key != b.key {
-        @by_key.get(a.key) != @by_key.get(b.key)
+// Each slot begins with a request of its own, and they're in the order of those requests.
+pub spec fn Slots.are_made_by(self, requests: [Request]) -> Bool {
+  (every slot in @all {
+    slot.origin < requests.size
+      and requests[slot.origin].key == slot.line.keys[0]
+      and requests[slot.origin].place == slot.line.place
+  })
+    and (every j in 0..@all.size {
+      every i in 0..j { @all[i].origin < @all[j].origin }
+    })
+    and every at, request in requests {
+      if request.place is not :instead_of(_) and @by_key.get(request.key) is some(slot) {
+        @all[slot].origin == at
       }
+    }
+}
+
+pub spec fn Slots.have_depths(self) -> Bool {
+  every slot in @all {
+    if anchor_of(slot.line.place) is some(anchor) {
+      if @by_key.get(anchor) is some(above) { slot.depth == @all[above].depth + 1 }
+    } else {
+      slot.depth == 0
     }
   }
 }
 
-pub spec fn Slots.are_in_order_of(self, requests: [Request]) -> Bool {
-  every j in 0..requests.size {
-    every i in 0..j {
-      if requests[i].place is :phase(_) and requests[j].place is :phase(_) {
-        @by_key.get(requests[i].key) is some(a)
-          and @by_key.get(requests[j].key) is some(b)
-          and a < b
-      }
-    }
-  }
+pub spec fn Slots.are_seated_in(self, nodes: [Node]) -> Bool {
+  nodes.size == @all.size
+    and every at, slot in @all { @seat_for(slot.line.place) == nodes[at].seat }
 }
