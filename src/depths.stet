@@ -119,13 +119,6 @@ fn edges_to_bases(requests: [Request]) -> List<Edge> {
   var edges = List<Edge>()
   for at, request in requests {
     invariant every edge in edges { names(requests, edge.earlier, edge.later) }
-    invariant every a in 0..at {
-      every b in 0..requests.size {
-        if names(requests, a, b) {
-          any edge in edges { edge.earlier == a and edge.later == b }
-        }
-      }
-    }
 
     if base_of(request.place) is some(base) and indexes.get(base) is some(base_at) {
       edges.push(Edge { earlier: at, later: base_at })

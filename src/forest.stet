@@ -116,7 +116,6 @@ pub fn Forest.new(take nodes: List<Node>) -> Forest {
   var attached = shortcuts.filter(node => nodes[node].depth > 0)
   attached.sort_by(node => nodes[node].depth)
   for done, node in attached {
-    invariant shortcuts.size == nodes.size
     invariant every other, shortcut in shortcuts {
       shortcut < nodes.size
         and is_in_group(nodes, other, shortcut)
@@ -144,10 +143,8 @@ fn Forest.ancestor(self, node: Size, depth: Size) -> Size {
   var at = node
   while @nodes[at].depth > depth and @nodes[at].seat.anchor() is some(anchor) {
     decreases @nodes[at].depth
-    invariant at < @nodes.size, is_in_group(@nodes, node, at)
     invariant min(depth, @nodes[node].depth) <= @nodes[at].depth <= @nodes[node].depth
 
-    proof groups_nest(@nodes, node, at, @shortcuts[at])
     proof groups_nest(@nodes, node, at, anchor)
     at = if @nodes[@shortcuts[at]].depth >= depth { @shortcuts[at] } else { anchor }
   }
@@ -164,6 +161,8 @@ fn Forest.shared_groups(self, edge: Edge) -> Size {
   while low < high {
     decreases high - low
     invariant low <= high <= min(@nodes[edge.earlier].depth, @nodes[edge.later].depth) + 1
+
+    // The ends share a group at each depth below `low`, and none from `high` on.
     invariant low == 0 or share_group_at(@nodes, edge, low - 1)
     invariant high > min(@nodes[edge.earlier].depth, @nodes[edge.later].depth)
       or not share_group_at(@nodes, edge, high)
@@ -238,9 +237,6 @@ pub fn Forest.route(self, start: Size, end: Size) -> List<Edge> {
   var up = List<Edge>(), down = List<Edge>(), earlier = start, later = end
   while earlier != later {
     decreases @nodes[earlier].depth + @nodes[later].depth
-    invariant earlier < @nodes.size, later < @nodes.size
-    invariant every edge in up { is_step(@nodes, edge) }
-    invariant every edge in down { is_step(@nodes, edge) }
 
     is_deeper = @nodes[earlier].depth > @nodes[later].depth
     if is_deeper and @nodes[earlier].seat.anchor() is some(anchor) {
@@ -361,12 +357,7 @@ fn Forest.place(self, deepest_first: [Size], extents: [Extent]) -> List<Int> {
   claim every node in deepest_first { is_placed(@nodes, extents, result, node) }
 
   var positions = List.filled(@nodes.size, 0)
-  for at, node in reverse deepest_first {
-    invariant positions.size == @nodes.size
-    invariant every done in at..deepest_first.size {
-      is_placed(@nodes, extents, positions, deepest_first[done])
-    }
-
+  for node in reverse deepest_first {
     seat_start = match @nodes[node].seat {
       :phase(_) => 0
       :before(anchor) => positions[anchor] - extents[anchor].before

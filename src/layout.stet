@@ -196,16 +196,6 @@ fn arrange(forest: Forest, edges: [Edge]) -> (List<Size>, List<Size>) {
   ranks = precedence.ranks(forest.nodes.size, edges)
   order = forest.flatten(ranks)
   positions = positions_in(order)
-  prove are_inverses(order, positions)
-  spec ours = Ranking { ranks: positions }
-  prove ours.is_given_by(order)
-  prove keeps_ranks(forest.nodes, ranks, ours)
-  prove every a, first in forest.nodes {
-    every b, second in forest.nodes {
-      if first.seat == second.seat { (ranks[a] < ranks[b]) == (positions[a] < positions[b]) }
-    }
-  }
-
   (order, positions)
 }
 

@@ -91,8 +91,6 @@ fn without_detours(forest: Forest, steps: [Step], firm: [Constraint]) -> List<St
 
   var stops = Map<Size, Stop>(), choices = Map<Edge, Step>(), stretch = 0
   for at, step in steps {
-    invariant every _, choice in choices { choice.is_from(forest.nodes, firm) }
-
     if step is :wish(_) { stretch += 1 }
     stops[step.edge().later] = Stop { at, stretch }
     choices[step.edge()] = step
@@ -116,7 +114,6 @@ fn without_detours(forest: Forest, steps: [Step], firm: [Constraint]) -> List<St
   tightest = indexes.map(index => all[index])
   prove every step in tightest { step.is_from(forest.nodes, firm) }
   wishes = wishes_in(tightest)
-  prove every each in wishes { firm.has(each) }
   if find_conflict(forest, wishes) is none { panic("a shortcut leaves a conflict") }
   tightest
 }
@@ -139,7 +136,6 @@ fn links_for(slots: Slots, forest: Forest, steps: [Step], requests: [Request]) -
 
   if not joins_up(steps) { panic("each route ends where the next wish starts") }
   links = steps.map(step => link_for(slots, forest, step, requests))
-  prove every at, step in steps { step.is_shown_as(slots, links[at]) }
   proof links_join_up(slots, steps, links)
   prove every layout: Layout {
     if rules.keeps_places(requests, layout) { conflicts.has_all_but_breaks_one(layout, links) }

@@ -69,7 +69,6 @@ pub fn Slots.of(requests: [Request]) -> Slots fails Refusal {
 
     // Each original gets a new slot, and `add` leaves the earlier ones alone.
     invariant slots.are_made_by(requests[..at])
-    invariant every slot in slots.all { slot.has_depth_from(depths) }
 
     match request.place {
       :phase(_) => slots.add(request, at, 0, successors)

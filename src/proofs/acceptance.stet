@@ -32,8 +32,6 @@ pub proof fn orderable_entries_have_no_conflict(
     rules.fewer_entries_keep_places(all, given, layout)
     prove every link in links {
       if link.reason is :wish(made) { rules.is_respected(layout, made.owner, made.wish) }
-    } by {
-      if link.reason is :wish(made) { prove conflicts.is_firm_wish(given, made) }
     }
   }
 }

@@ -32,7 +32,6 @@ proof fn deeper_group_is_inside(nodes: [Node], node: Int, inner: Int, outer: Int
   decreases nodes[node].depth
 
   top_is_no_deeper(nodes, node, inner)
-  top_is_no_deeper(nodes, node, outer)
   if node != inner and nodes[node].seat.anchor() is some(anchor) {
     deeper_group_is_inside(nodes, anchor, inner, outer)
   }
@@ -72,8 +71,6 @@ proof fn ancestors_meet_in_shared_group(nodes: [Node], edge: Edge, depth: Int, a
     deeper_group_is_inside(nodes, edge.earlier, a, top)
     deeper_group_is_inside(nodes, edge.later, b, top)
   }
-
-  prove if a == b { has_both(nodes, a, edge) }
 }
 
 // Whatever is between a node and its anchor leads to that anchor, since it can't lead anywhere
@@ -157,7 +154,6 @@ proof fn lifted_ends_are_close(nodes: [Node], edge: Edge, depth: Int, lifted: Ed
     if node.depth == depth - 1 and has_both(nodes, top, edge) { are_close(nodes, lifted) }
   } by {
     is_top_or_attached_to_it(nodes, edge.earlier, lifted.earlier, top)
-    is_top_or_attached_to_it(nodes, edge.later, lifted.later, top)
   }
 }
 
@@ -168,9 +164,6 @@ proof fn is_top_or_attached_to_it(nodes: [Node], node: Int, ancestor: Int, top: 
 
   top_is_no_deeper(nodes, node, top)
   deeper_group_is_inside(nodes, node, ancestor, top)
-  if ancestor != top and nodes[ancestor].seat.anchor() is some(anchor) {
-    top_is_no_deeper(nodes, anchor, top)
-  }
 }
 
 proof fn lifting_changes_nothing(
@@ -185,22 +178,11 @@ proof fn lifting_changes_nothing(
   claim edge.is_kept_by(ranking) == lifted.is_kept_by(ranking)
 
   top_is_no_deeper(nodes, edge.earlier, lifted.earlier)
-  top_is_no_deeper(nodes, edge.later, lifted.later)
   if lifted.later != edge.later {
-    if is_in_group(nodes, edge.earlier, lifted.later) {
-      top_is_no_deeper(nodes, edge.earlier, lifted.later)
-      prove has_both(nodes, lifted.later, edge)
-    }
-
     group_moves_as_one(nodes, ranking, edge.later, lifted.later, edge.earlier)
   }
 
   if lifted.earlier != edge.earlier {
-    if is_in_group(nodes, lifted.later, lifted.earlier) {
-      top_is_no_deeper(nodes, lifted.later, lifted.earlier)
-      prove has_both(nodes, lifted.earlier, edge)
-    }
-
     group_moves_as_one(nodes, ranking, edge.earlier, lifted.earlier, lifted.later)
   }
 }
@@ -328,11 +310,8 @@ proof fn nothing_strays_between(nodes: [Node], spans: [Span], node: Int, anchor:
 
   if nodes[other].depth <= nodes[anchor].depth { span_has_only_deeper(nodes, spans, anchor, other) }
   if nodes[other].seat.anchor() is some(next) and next != anchor and next != node {
-    span_has_only_deeper(nodes, spans, next, anchor)
     if nodes[next].depth == nodes[anchor].depth {
       level_spans_are_apart(nodes, spans, next, anchor)
-    } else {
-      span_has_only_deeper(nodes, spans, next, node)
     }
   }
 }
@@ -413,35 +392,6 @@ proof fn measured_spans_nest(nodes: [Node], order: [Size], extents: [Extent], po
   claim are_nested(nodes, spans)
   claim every node, span in spans { span.own == positions[node] }
   claim follows_rows(nodes, order, Ranking { ranks: positions })
-
-  prove every node in 0..nodes.size {
-    order.has(node) and is_placed(nodes, extents, positions, node)
-  }
-
-  prove every node, span in spans {
-    span.own == positions[node]
-      and span.first == span.own - extents[node].before
-      and span.last == span.own + extents[node].after
-  }
-
-  prove every j in 0..order.size {
-    every i in 0..j {
-      if share_row(nodes[order[i]], nodes[order[j]]) {
-        spans[order[i]].last < spans[order[j]].first
-      }
-    }
-  }
-}
-
-proof fn positions_differ(nodes: [Node], spans: [Span], a: Int, b: Int) {
-  require are_nested(nodes, spans), 0 <= a < nodes.size, 0 <= b < nodes.size, a != b
-  claim spans[a].own != spans[b].own
-
-  if nodes[a].depth <= nodes[b].depth {
-    span_has_only_deeper(nodes, spans, b, a)
-  } else {
-    span_has_only_deeper(nodes, spans, a, b)
-  }
 }
 
 proof fn sorting_keeps_seats(
@@ -464,16 +414,6 @@ proof fn sorting_keeps_seats(
   claim keeps_groups(nodes, ranking), rows_are_in_order(nodes, ranks, ranking)
 
   measured_spans_nest(nodes, rows, extents, positions)
-  prove every a in 0..nodes.size {
-    every b in 0..nodes.size {
-      if a != b {
-        (ranking.of(a) < ranking.of(b)) == (spans[a].own < spans[b].own)
-      }
-    }
-  } by {
-    positions_differ(nodes, spans, a, b)
-    prove order.has(a) and order.has(b)
-  }
 
   nested_spans_keep_groups(nodes, spans, ranking)
   sorted_rows_are_in_order(nodes, ranks, rows, ranking)

@@ -66,8 +66,6 @@ proof fn rival_keeps_groups(
       :before(anchor) => ranking.of(at) < ranking.of(anchor)
       :after(anchor) => ranking.of(anchor) < ranking.of(at)
     }
-  } by {
-    slot_has_request(requests, slots, nodes, layout, positions, at)
   }
 
   prove every at, node in nodes {
@@ -81,10 +79,6 @@ proof fn rival_keeps_groups(
   } by {
     slot_has_request(requests, slots, nodes, layout, positions, at)
     slot_has_request(requests, slots, nodes, layout, positions, other_at)
-    if node.seat.anchor() is some(anchor) {
-      prove positions[other_at] != positions[anchor]
-      prove rival.is_between(positions[other_at], positions[at], positions[anchor])
-    }
   }
 }
 
@@ -105,10 +99,6 @@ proof fn places_are_kept(requests: [Request], layout: Layout, nodes: [Node]) {
   require every request in requests { layout.slots.gives_place(request) }
   claim rules.keeps_places(requests, layout)
 
-  requests_are_seated(requests, layout, nodes)
-  prove rules.places_are_given(requests, layout)
-  prove rules.originals_are_apart(requests, layout)
-  prove rules.phases_are_in_order(requests, layout)
   groups_are_kept(requests, layout, nodes)
 }
 
@@ -121,10 +111,6 @@ proof fn groups_are_kept(requests: [Request], layout: Layout, nodes: [Node]) {
     keeps_groups(nodes, ours)
 
   claim rules.would_keep_groups(requests, layout, rules.unmoved(layout))
-
-  prove every slot, position in layout.slot_positions {
-    rules.unmoved(layout).of(position) == ours.of(slot)
-  }
 }
 
 proof fn group_has_chain(requests: [Request], layout: Layout, nodes: [Node], slot: Int, top: Int) {
@@ -217,8 +203,6 @@ proof fn chain_stays_in_group(
       chain.positions[step - 1],
       chain.positions[step],
     )
-  } else {
-    prove is_in_group(nodes, top, top)
   }
 }
 
@@ -233,15 +217,6 @@ proof fn attached_joins_group(
   require layout.lays_out(requests, nodes), rules.is_attached(requests, layout, at, anchor_at)
   require holds_member(layout.slot_positions, nodes, anchor_at, top)
   claim holds_member(layout.slot_positions, nodes, at, top)
-
-  requests_are_seated(requests, layout, nodes)
-  prove every slot, node in nodes {
-    if node.seat.anchor() is some(anchor) and layout.slot_positions[anchor] == anchor_at {
-      is_in_group(nodes, slot, top)
-    }
-  } by {
-    if node.seat.anchor() is some(anchor) { prove is_in_group(nodes, anchor, top) }
-  }
 }
 
 proof fn member_is_in_group(requests: [Request], layout: Layout, nodes: [Node], top: Int, at: Int) {

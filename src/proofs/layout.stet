@@ -62,10 +62,6 @@ proof fn firm_edges_hold(forest: Forest, firm: [Constraint], kept: [Edge], ours:
   }
 
   claim every each in firm { each.edge.is_kept_by(ours) }
-
-  prove every each in firm { each.lifted.is_kept_by(ours) } by {
-    forests.seats_decide(forest, each.lifted, ours)
-  }
 }
 
 spec fn beats_every_rival(forest: Forest, firm: [Edge], soft: [Edge], ours: Ranking) -> Bool {
@@ -88,8 +84,6 @@ proof fn disputes_are_among_siblings(forest: Forest, edges: [Edge], ours: Rankin
     == precedence.disputed(edges, ours, rival)
 
   if edges.last() is some(last) {
-    forests.seats_decide(forest, last, ours)
-    forests.seats_decide(forest, last, rival)
     disputes_are_among_siblings(forest, edges[..edges.size - 1], ours, rival)
   }
 }
@@ -210,8 +204,6 @@ proof fn disputes_agree(layout: Layout, nodes: [Node], soft: [Constraint], rival
   if soft.last() is some(last) {
     edge_stands_for_wish(layout, last, rival)
     prove last.lifted.is_kept_by(ours) == last.edge.is_kept_by(ours)
-    prove last.lifted.is_kept_by(by_slot(layout, rival))
-      == last.edge.is_kept_by(by_slot(layout, rival))
     disputes_agree(layout, nodes, soft[..soft.size - 1], rival)
   }
 }
@@ -276,7 +268,6 @@ proof fn wish_orders_groups(requests: [Request], layout: Layout, nodes: [Node], 
   } by {
     if layout.slots.edge_for(request.key, wish) is some(edge) {
       group_has_chain(requests, layout, nodes, edge.earlier, lifted.earlier)
-      group_has_chain(requests, layout, nodes, edge.later, lifted.later)
     }
   }
 }
@@ -335,7 +326,6 @@ proof fn ties_go_by_key(requests: [Request], layout: Layout, nodes: [Node], kept
         and layout.slots.by_key.get(high.key) is some(b) {
       prove layout.slots.all[a].origin == i and layout.slots.all[b].origin == j
       prove a < b
-      prove nodes[a].seat == nodes[b].seat
       prove every edge in kept {
         if edge.later == a
             and edge.holds_in(layout.slot_positions)

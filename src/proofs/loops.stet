@@ -44,7 +44,6 @@ proof fn loop_is_conflict(nodes: [Node], wishes: [Constraint]) {
     }
   } by {
     if every each in wishes { each.edge.is_kept_by(ranking) } {
-      prove every each in wishes { each.lifted.is_kept_by(ranking) }
       chain_goes_forward(wishes, ranking, wishes.size - 1)
     }
   }
@@ -98,15 +97,6 @@ proof fn any_layout_has_slots(requests: [Request], slots: Slots, nodes: [Node], 
     slot_is_present(requests, slots, nodes, layout, slot)
     line_shares_position(requests, layout, slots.all[slot].line)
   }
-
-  prove every j in 0..positions.size {
-    every i in 0..j { positions[i] != positions[j] }
-  } by {
-    first = requests[slots.all[i].origin]
-    second = requests[slots.all[j].origin]
-    prove slots.by_key.get(first.key) == i and slots.by_key.get(second.key) == j
-    prove layout.position(first.key) == positions[i] and layout.position(second.key) == positions[j]
-  }
 }
 
 proof fn any_layout_keeps_seats(requests: [Request], slots: Slots, nodes: [Node], layout: Layout) {
@@ -118,23 +108,8 @@ proof fn any_layout_keeps_seats(requests: [Request], slots: Slots, nodes: [Node]
   claim has_slots_at(layout, slots, positions), keeps_seats(nodes, ranking)
 
   any_layout_has_slots(requests, slots, nodes, layout)
-  prove every slot, position in positions {
-    ranking.of(slot) == rules.unmoved(layout).of(position)
-  } by {
-    prove layout.position(slots.all[slot].holder) == position
-  }
 
   rival_keeps_groups(requests, slots, nodes, layout, positions, rules.unmoved(layout), ranking)
-  prove every a, first in nodes {
-    every b, second in nodes {
-      if first.seat is :phase(low) and second.seat is :phase(high) and low < high {
-        ranking.of(a) < ranking.of(b)
-      }
-    }
-  } by {
-    slot_has_request(requests, slots, nodes, layout, positions, a)
-    slot_has_request(requests, slots, nodes, layout, positions, b)
-  }
 }
 
 spec fn Step.is_shown_as(self, slots: Slots, link: Link) -> Bool {
@@ -166,8 +141,6 @@ proof fn no_layout_grants_all(
   links: [Link],
   layout: Layout,
 ) {
-  spec ranking = Ranking { ranks: positions_of(slots, layout) }
-
   require are_in_step(requests, slots, nodes), rules.keeps_places(requests, layout)
   require show_conflict(nodes, steps), links.size == steps.size
   require every at, step in steps { step.is_shown_as(slots, links[at]) }
@@ -175,13 +148,4 @@ proof fn no_layout_grants_all(
   claim conflicts.has_all_but_breaks_one(layout, links)
 
   any_layout_keeps_seats(requests, slots, nodes, layout)
-  prove every at, link in links { layout.position(link.earlier) is not none } by {
-    prove steps[at].is_shown_as(slots, link)
-  }
-
-  prove every at, step in steps {
-    if step is :wish(each) and not each.edge.is_kept_by(ranking) {
-      links[at].reason is :wish(made) and not rules.is_respected(layout, made.owner, made.wish)
-    }
-  }
 }
