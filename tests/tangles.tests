@@ -1,7 +1,7 @@
 // The proofs cover every call that returns or is refused, but not that a call doesn't panic. These
 // tests look for a panic in registries that are far too large for the model to order.
 import random { Rng }
-import registry { Entry, Wish }
+import registry { Entry, EntryWish, Wish }
 import ./helpers { entry, registry_of }
 import ./model { Model }
 
@@ -53,4 +53,40 @@ test "a loop is found in a tangle, and has no detour and no entry twice" {
   expect menu.insert_all(entries) fails :firm_loop(links)
     and Set.of(links.map(link => link.earlier)).size == links.size
     and Model { entries }.shortcuts(links).is_empty()
+}
+
+// Attaches most entries to an earlier one, and keeps only the soft wishes.
+fn attach_most(edit rng: Rng, edit entries: List<Entry<Text>>) {
+  for at in 0..entries.size {
+    entries[at].wishes.retain(wish => wish.strength is :soft)
+    if at == 0 or rng.below(5) == 0 { continue }
+    anchor = entries[rng.below(at)].key
+    entries[at].place = if rng.below(2) == 0 { :right_before(anchor) } else { :right_after(anchor) }
+  }
+}
+
+test "in a tangle of groups, the soft wishes that hold can be made firm, and no other can join them" {
+  var rng = random.new(u64(each(0..100))), menu = registry_of([])
+  var entries = tangle(edit rng)
+  attach_most(edit rng, edit entries)
+  menu.insert_all(entries)
+
+  dropped = menu.dropped_wishes()
+  for edit each in entries {
+    for edit wish in each.wishes {
+      if not dropped.has(EntryWish { owner: each.key, wish }) { wish.strength = :firm }
+    }
+  }
+
+  var again = registry_of([])
+  again.insert_all(entries)
+  expect again.order() == menu.order() and again.dropped_wishes() == dropped
+
+  for made in dropped.last_items(10) {
+    var insisting = copy entries, refusing = registry_of([])
+    edit owner = insisting.first_where(each => each.key == made.owner) else panic("it made a wish")
+    owner.wishes.push(Wish { ..made.wish, strength: :firm })
+    expect refusing.insert_all(insisting) fails :firm_loop(links)
+      and Set.of(links.map(link => link.earlier)).size == links.size
+  }
 }
