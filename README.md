@@ -1,5 +1,5 @@
 # registry
-A keyed registry for menus, filters and processing steps that are contributed by modules that know each other only by name. An entry can ask to come before, after or in place of others, even ones that haven't been registered yet. The order depends only on the entries, and not on when they arrived.
+A keyed registry for menus, filters and processing steps that are contributed by modules that know each other only by name. An entry can ask to come before, after, right beside or in place of others, even ones that haven't been registered yet. The order depends only on the entries, and not on when they arrived.
 
 Add it to a program with `stet add PATH/TO/THIS/FOLDER local/registry`.
 
@@ -33,28 +33,67 @@ demo/main.stet is a longer program, which also handles a refusal.
 | `order()`, `iter()` | Give the keys in order, or each key with its value. |
 | `dropped_wishes()` | Lists the soft wishes that couldn't be kept. |
 | `waiting_replacements()` | Lists the replacements whose targets aren't present yet. |
+| `waiting_attachments()` | Lists the attached entries whose anchors aren't present yet, each with the side and the anchor that it named, sorted by key. |
+
+## Keeping an item beside its neighbor
+A wish to come after "save" is granted by any later place. To stay next to it, an entry can be attached to it in place of naming a phase.
+
+```stet
+import local/registry { Entry, Registry, Wish }
+
+fn main() {
+  var menu = Registry<Text>.new()
+  menu.insert_all([
+    Entry { key: "open", value: "Open" },
+    Entry { key: "save", value: "Save", wishes: [Wish.after("open")] },
+    Entry { key: "print", value: "Print", wishes: [Wish.after("save")] },
+    Entry { key: "quit", value: "Quit", wishes: [Wish.after("print")] },
+  ])
+
+  // Plug-ins add their items, and one misspells its anchor.
+  menu.insert(Entry { key: "save_as", value: "Save as", place: :right_after("save") })
+  menu.insert(Entry { key: "export", value: "Export", place: :right_before("print") })
+  menu.insert(Entry { key: "recent", value: "Open recent", place: :right_after("opne") })
+
+  // Open, Save, Save as, Export, Print, Quit
+  for (_, label) in menu.iter() { Console.print(label) }
+
+  // "recent" is attached right after "opne"
+  for waiting in menu.waiting_attachments() { Console.print("{waiting}") }
+}
+```
 
 ## How the order is settled
-1. **Phases** come first, lowest to highest. The default is 0.
-2. **Firm wishes** all hold. `Wish.before(key)` means anywhere earlier, and `Wish.after(key)` anywhere later. A wish about an absent key lies dormant.
-3. **Soft wishes,** made with `.if_possible()`, are tried in the order of their owners' keys, and then as each entry lists them. One is dropped only if it contradicts the phases, the firm wishes and the soft ones kept so far.
-4. **Keys** decide the rest: of the entries that are free to go next, the one whose key has the lowest bytes does.
+1. **Phases** come first, lowest to highest. The default is 0, and an attached entry has its anchor's.
+2. **Groups** are never broken up. An entry's group is the groups of those attached before it, then the entry, and then the groups of those attached after it. Whole groups move to grant wishes.
+3. **Firm wishes** all hold. `Wish.before(key)` means anywhere earlier, and `Wish.after(key)` anywhere later. A wish about an absent key lies dormant.
+4. **Soft wishes,** made with `.if_possible()`, are tried in the order of their owners' keys, and then as each entry lists them. One is dropped only if it contradicts the phases, the groups, the firm wishes and the soft ones kept so far.
+5. **Keys** decide the rest, among *siblings*: the unattached entries of a phase, or those on one side of one anchor. Of the siblings whose groups are free to go next, the one whose own key has the lowest bytes does.
 
-**A replacement** takes over its target's place: its phase, its wishes, the wishes aimed at it and its turn among the keys. It may add wishes, and may itself be replaced. Until its target is present, it isn't in the order and no lookup finds it. A wish between an entry and its own replacement has no effect, even a firm one, since only one of the two is in the order.
+**An attached entry** waits until its anchor is present. Till then its key is taken, but it isn't in the order, no lookup finds it, and its wishes and those aimed at it lie dormant.
+
+**A replacement** takes over its target's place: its phase or its anchor and side, its wishes, the wishes aimed at it, whatever is attached to it and its turn among the keys. It may add wishes, and may itself be replaced. Until its target is present, it isn't in the order and no lookup finds it. A wish between an entry and its own replacement has no effect, even a firm one, since only one of the two is in the order.
 
 **A `Refusal`** prints as a sentence, and can be matched:
 
 | Case | Why |
 |-|-|
-| `:firm_loop(links)` | Firm wishes contradict each other or the phases. Each link names two entries, and the wish or the phases that put them in that order. The loop has no detour, though other entries may form a shorter one. |
+| `:firm_loop(links)` | Firm wishes contradict each other, the phases or the attachments. Each link names two entries, and the wish or the phases that put them in that order, or the attachment that holds them together, which the loop may follow either way. The loop has no detour, and only the attachments that it rests on, though other entries may form a shorter one. |
 | `:duplicate_key(key)` | The key is taken, or a batch has it twice. |
 | `:rival_replacements(rivals)` | Two entries replace the same key. |
 | `:replacement_loop(keys)` | Entries replace each other in a circle. |
+| `:attachment_loop(steps)` | Entries are attached to or replace each other in a circle, or one is attached to itself. Each step has an entry's key and the place that it asked for. |
+
+If "save_as" is attached right after "save", then "share" can't insist on coming between them from outside the group:
+
+```text
+firm wishes form a loop: save -> share ("share" must come after "save"), share -> save_as ("share" must come before "save_as"), save_as -> save ("save_as" is attached right after "save")
+```
 
 A refusal doesn't hand the entries back, so a value that can't be copied, such as a connection, is dropped with it.
 
 ## Speed
-Lookups take constant time, and iteration does no sorting. Each insertion settles the whole order again, so give thousands of entries to `insert_all`. In bench/main.stet, 1,000 entries take about 60 ms one at a time and 5,000 under 2 s, while a batch of 100,000 takes 60 ms.
+Lookups take constant time, and iteration does no sorting. Each insertion settles the whole order again, so give thousands of entries to `insert_all`. In bench/main.stet, 1,000 entries take about 60 ms one at a time and 5,000 under 2 s, while a batch of 100,000 takes 60 ms. Attachments about double that, however deeply they're nested: a batch of 100,000, each attached to the one before and with a firm wish to come after the first, takes about 0.1 s.
 
 Conflicts among soft wishes cost more. Every soft wish that's on a loop of wishes takes a search, even if it's kept, and one bad wish can put them all on a loop. Then a batch of 10,000 entries takes about 0.3 s, and one of 100,000 takes 15 to 40 s. One at a time, 1,000 such entries take under a second, but 5,000 can take 100 s.
 
@@ -62,19 +101,20 @@ Conflicts among soft wishes cost more. Every soft wish that's on a loop of wishe
 The claims are in registry.stet and laws.stet, and src/rules.stet and src/conflicts.stet define their terms.
 
 **The order**
-- Every firm wish between present entries holds, and a lower phase comes first. That includes inherited wishes, apart from those between an entry and its own replacement.
-- Within a phase, an entry only comes after one with a higher key if a wish between present entries held it back. So a dormant wish moves nothing.
+- Every firm wish between present entries holds, and a lower phase comes first, with all that's attached to its entries. That includes inherited wishes, apart from those between an entry and its own replacement.
+- An attached entry that's present is on the side of its anchor that it asked for, and nothing from outside the anchor's group comes between them.
+- An entry only comes after a sibling with a higher key if a wish between present entries held its group back. So a dormant wish moves nothing.
 - Two registries with the same entries have the same order and dropped wishes, however those entries arrived.
-- A replacement has its target's position, or none while the target has none. A key that was never registered has none.
+- A replacement has its target's position, or none while the target has none. An attached entry has a position exactly if its anchor does. A key that was never registered has none.
 - The order has each entry exactly once, apart from those that are replaced or waiting, and has nothing else.
 
 **Soft wishes**
 - The dropped list is exactly the soft wishes that were made and that the order breaks, in order of priority.
-- None is dropped needlessly. Any order that granted one would break a phase, a firm wish, or a soft wish of higher priority that holds now.
+- None is dropped needlessly. Any order that granted one would break a phase, a group, a firm wish, or a soft wish of higher priority that holds now.
 
 **Refusals**
-- Entries are refused only for the conflict that's shown: the key really is there twice, both rivals replace that target, or the replacements form that loop.
-- Each link of a firm loop is between present entries, and gives either their real phases or a firm wish that was made about them. That the links join up is checked on every such refusal, and not proved of the search.
+- Entries are refused only for the conflict that's shown: the key really is there twice, both rivals replace that target, or the replacements and attachments form that circle.
+- Each link of a firm loop is between present entries, and gives their real phases, a firm wish that was made about them or an attachment between them. No order that keeps the phases and the groups grants all of the loop's wishes. That the links join up, and still conflict once detours are taken out, is checked on every such refusal, and not proved of the search.
 - A registry never holds entries that conflict, and entries that are accepted in one order are never refused in another, or in other batches.
 - A refusal changes nothing, and settling the order always ends.
 
@@ -82,21 +122,24 @@ The claims are in registry.stet and laws.stet, and src/rules.stet and src/confli
 - An insertion keeps each entry's key, place, wishes and value as they were given, and leaves the other values alone.
 - `resolve` and `get` return the key and the value of the entry at the key's position, or none if it has no position.
 - `iter` visits exactly the keys of the order, each with the value that `get` finds.
-- `waiting_replacements` lists exactly the registered keys that have no position, sorted.
+- `waiting_replacements` lists exactly the replacements that have no position, and `waiting_attachments` the attached entries that have none, with the sides and anchors that they named. Both are sorted by key.
 
 **Where the proofs stop.** They cover calls that return or are refused, and don't rule out a panic. They are checked for registries of Ints, but the code never looks inside a value.
 
 ## What's checked at run time
 A bug in one of these would be a panic, and not a wrong order or a wrong refusal:
 - The wishes that were kept form no loop. That rests on the `graph` package's search for loops, and on src/reachability.stet missing no path.
-- The links of a firm loop, which `graph` finds, join up.
+- The links of a firm loop join up, with any phases going from lower to higher. The steps of a circle with attachments join up too. `graph` finds both.
+- Once the detours are taken out of a loop with attachments, its wishes still conflict.
+- An entry that's found to be present has an anchor that is.
 - Indexes are in range, and there are at most 2^30 entries and as many wishes, which is `graph`'s limit.
 
 ## What's only tested
 - No call panics. That's tried on thousands of small registries, on tangles of up to about 200 entries, and on chains of 20,000.
-- A firm loop names no entry twice, and has no detour: a firm wish between two of its entries only ever leads to the next one.
+- A firm loop names no entry twice, and has no detour: a firm wish between two of its entries only ever leads to the next one, unless the loop has attachments and that wish closes no smaller conflict.
+- A firm loop shows just the attachments that it rests on: its links conflict by themselves, and wouldn't with any one of those attachments left out.
 - The rivals that are shown are the two with the lowest keys.
 - `Wish.before`, `Wish.after` and `if_possible` build the wishes that they name, the default phase is 0, and refusals and wishes print as the right sentences.
 - An edit through `get` reaches that value and no other.
 
-Single insertions and batches are also compared with a model that tries every possible order, on awkward keys and phases. It shares no logic with the code or the claims.
+Single insertions and batches, with and without attachments, are also compared with a model that tries every possible order, on awkward keys and phases. It shares no logic with the code or the claims.

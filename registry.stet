@@ -1,6 +1,6 @@
-// A keyed registry whose entries ask to come before, after or in place of others, including ones
-// that haven't been registered yet. It always iterates in a settled order, which depends only on
-// the entries and not on when they arrived.
+// A keyed registry whose entries ask to come before, after, right beside or in place of others,
+// including ones that haven't been registered yet. It always iterates in a settled order, which
+// depends only on the entries and not on when they arrived.
 
 pub module
 
@@ -179,8 +179,8 @@ pub fn Registry.order(self) -> [Text] {
 }
 
 // Returns the soft wishes that the order breaks, by their owners' keys and then as they were
-// listed. That's also their priority: a soft wish only gives way to phases, firm wishes and earlier
-// soft ones.
+// listed. That's also their priority: a soft wish only gives way to phases, groups, firm wishes and
+// earlier soft ones.
 pub fn Registry.dropped_wishes(self) -> [EntryWish] {
   claim result == @layout.dropped
 

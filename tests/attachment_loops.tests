@@ -1,4 +1,4 @@
-import registry { Attachment, EntryWish, Link, Placement, Wish }
+import registry { Attachment, EntryWish, Link, Placement, Refusal, Wish }
 import ./helpers { entry, refusal_of, registry_of, replacement, right_after, right_before }
 
 test "an entry can't be attached to itself" {
@@ -50,6 +50,10 @@ test "firm wishes that would break up a group are refused, with the attachment s
 
   expect menu.insert(entry("share", wishes)) fails :firm_loop(shown) and shown == links
   expect menu.order() == ["save", "save_as"]
+  expect "{Refusal.firm_loop(links)}"
+    == `firm wishes form a loop: save -> share ("share" must come after "save"), `
+      + `share -> save_as ("share" must come before "save_as"), `
+      + `save_as -> save ("save_as" is attached right after "save")`
 }
 
 test "a firm wish can't overrule the anchor's phase" {
