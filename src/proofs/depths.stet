@@ -34,8 +34,16 @@ proof fn circle_has_attachment(requests: [Request], steps: List<Placement>) {
 
   claim any step in steps { anchor_of(step.place) is not none }
 
+  // Read backward, a circle with no attachment is a loop of replacements. Without these steps, the
+  // proof is lost in a program that imports the package.
   if every step in steps { anchor_of(step.place) is none } {
     prove every at in 0..keys.size { keys[at] == steps[steps.size - 1 - at].key }
+    prove every at in 1..keys.size { replaces(requests, keys[at], keys[at - 1]) } by {
+      prove steps[steps.size - 1 - at].place == :instead_of(steps[steps.size - at].key)
+    }
+
+    prove steps[steps.size - 1].place == :instead_of(steps[0].key)
+    prove conflicts.is_replacement_loop(requests, keys)
   }
 }
 
@@ -51,6 +59,8 @@ proof fn order_rules_out_loop(requests: [Request], order: [Size], steps: [Placem
   prove every turn in 0..order.size { not is_turn_of(requests, order, turn, steps[0]) } by {
     no_step_has_turn(requests, order, steps, turn, 0)
   }
+
+  step_has_turn(requests, order, steps, 0)
 }
 
 proof fn step_has_turn(requests: [Request], order: [Size], steps: [Placement], at: Int) {
@@ -81,4 +91,5 @@ proof fn no_step_has_turn(
   }
 
   step_has_turn(requests, order, steps, next)
+  prove base_of(steps[at].place) == steps[next].key
 }
