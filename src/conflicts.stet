@@ -45,13 +45,16 @@ pub spec fn attachments_agree(requests: [Request]) -> Bool {
   every steps: List<Placement> { not is_attachment_loop(requests, steps) }
 }
 
+// Any list of keys, however long.
+pub spec data Ring { keys: [Text] }
+
 // No two entries replace the same key, and no replacements form a loop.
 pub spec fn replacements_agree(requests: [Request]) -> Bool {
   (every a in requests {
     every b in requests {
       if a.place is :instead_of(_) and a.place == b.place { a.key == b.key }
     }
-  }) and every keys: List<Text> { not is_replacement_loop(requests, keys) }
+  }) and every ring: Ring { not is_replacement_loop(requests, ring.keys) }
 }
 
 // A loop that follows an attachment needn't be a conflict, since a wish may agree with it. So this

@@ -143,20 +143,20 @@ fn find_replacement_loop(successors: Successors) -> List<Text>? {
   proved require never_merge(successors)
   claim if result is some(keys) { is_loop_of(successors, keys) }
   claim if result is none {
-    every keys: List<Text> { not is_loop_of(successors, keys) }
+    every ring: conflicts.Ring { not is_loop_of(successors, ring.keys) }
   }
 
-  prove every keys: List<Text> {
-    if is_loop_of(successors, keys) { is_closed(successors, keys) }
+  prove every ring: conflicts.Ring {
+    if is_loop_of(successors, ring.keys) { is_closed(successors, ring.keys) }
   } by {
-    loop_is_closed(successors, keys)
+    loop_is_closed(successors, ring.keys)
   }
 
   var unvisited = copy successors
   for start, _ in successors {
-    invariant every keys: List<Text> {
-      if is_loop_of(successors, keys) {
-        every key in keys { unvisited.has(key) and _rest.has(key) }
+    invariant every ring: conflicts.Ring {
+      if is_loop_of(successors, ring.keys) {
+        every key in ring.keys { unvisited.has(key) and _rest.has(key) }
       }
     }
 
@@ -164,9 +164,9 @@ fn find_replacement_loop(successors: Successors) -> List<Text>? {
     while unvisited.swap_remove(line[line.size - 1]) is some(successor) {
       decreases unvisited.size
       invariant every key, next in unvisited { successors.get(key) == next }
-      invariant every keys: List<Text> {
-        if is_loop_of(successors, keys) {
-          walk_will_find(keys, unvisited, start, line[line.size - 1])
+      invariant every ring: conflicts.Ring {
+        if is_loop_of(successors, ring.keys) {
+          walk_will_find(ring.keys, unvisited, start, line[line.size - 1])
         }
       }
 

@@ -34,8 +34,7 @@ proof fn circle_has_attachment(requests: [Request], steps: List<Placement>) {
 
   claim any step in steps { anchor_of(step.place) is not none }
 
-  // Read backward, a circle with no attachment is a loop of replacements. Without these steps, the
-  // proof is lost in a program that imports the package.
+  // Read backward, a circle with no attachment is a loop of replacements.
   if every step in steps { anchor_of(step.place) is none } {
     prove every at in 0..keys.size { keys[at] == steps[steps.size - 1 - at].key }
     prove every at in 1..keys.size { replaces(requests, keys[at], keys[at - 1]) } by {
@@ -43,7 +42,7 @@ proof fn circle_has_attachment(requests: [Request], steps: List<Placement>) {
     }
 
     prove steps[steps.size - 1].place == :instead_of(steps[0].key)
-    prove conflicts.is_replacement_loop(requests, keys)
+    prove conflicts.is_replacement_loop(requests, conflicts.Ring { keys }.keys)
   }
 }
 
