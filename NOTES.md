@@ -1,13 +1,16 @@
 # Notes
 
 ## Open questions about the spec
-None.
+- Is it all right that a removal may do more than close the gap? If "a" must come after "m", and "m"
+  after "z", then the order is z, m, a, and without "m" it's a, z. The ticket's "the entries behind
+  it move up" would give z, a, but that breaks rule 3, so the rule is kept.
 
 ## Rules that must always hold
 1. Every firm wish between present entries holds, and an earlier phase always comes first. An
    attached entry has its anchor's phase.
 2. An entry is refused only for a real conflict, which is shown, and a refusal changes nothing.
-3. The same entries give the same order and the same dropped wishes, however they arrived.
+3. The same entries give the same order and the same dropped wishes, however they arrived and
+   whatever has been removed.
 4. A replacement stands where the entry that it replaces would, and inherits the wishes aimed at it
    and the entries attached to it.
 5. Every entry is in the order exactly once, unless it's replaced or waits for its target or anchor.
@@ -15,6 +18,10 @@ None.
 7. A wish about an absent key does nothing until that key appears.
 8. An attached entry that's present is on the side of its anchor that it asked for, and nothing from
    outside the anchor's group comes between them.
+9. A removal is never refused. It takes out just the entry that was registered under the key, even
+   one that's waiting or replaced, and hands back its value. Every other entry stays registered,
+   with its value, and still asks for what it did.
+10. Removing a key that isn't registered changes nothing, and hands back nothing.
 
 ## Other rules that a user would notice
 - A replacement keeps the phase and the wishes of the entry that it replaces, or its anchor and side.
@@ -24,8 +31,8 @@ None.
 - A wish can't overrule a phase, break up a group or put an entry on the wrong side of its anchor. A
   firm one is refused, and a soft one is dropped.
 - An entry that contradicts itself is accepted while its wishes are dormant. So a plug-in that must
-  come both before and after "core" gets in, and "core" is then refused for good. The same goes for
-  one that's attached right after "core" and must come before it.
+  come both before and after "core" gets in, and "core" is then refused until the plug-in is
+  removed. The same goes for one that's attached right after "core" and must come before it.
 - Between a replacement's own soft wish and one that it inherits, the lower of the two keys wins.
 - A wish between an entry and its own replacement has no effect, even a firm one, and a soft one
   isn't listed as dropped.
@@ -37,7 +44,9 @@ None.
 - Of entries that conflict, the one that arrives last is refused, even if it has no wishes and only
   wakes those of others.
 - A wish aimed at the entry's own key can't hold, so a firm one is refused and a soft one is dropped.
-- The key of a replaced or waiting entry is still taken.
+- The key of a replaced or waiting entry is taken until that entry is removed.
+- A key that returns after a removal is a new arrival. It keeps nothing of the old entry, and is
+  refused if it conflicts with the entries and wishes that it wakes.
 - An attached entry is listed as waiting even if it has been replaced, or if its anchor is registered
   but waits too.
 - Rival replacements, and circles of replacements or attachments, are refused at once, even while
@@ -50,4 +59,4 @@ None.
   Its phases are those of unattached entries, which it reaches through the attachments.
 - A key that's twice in one batch is said to be "already registered", though neither entry gets in.
 - Sentences show keys as they are, without escaping quotes or line breaks.
-- Keys are compared byte for byte, and any text is a key. Entries can't be removed.
+- Keys are compared byte for byte, and any text is a key.
