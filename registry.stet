@@ -152,6 +152,16 @@ fn merge(registered: [Request], arrivals: [Request]) -> List<Request> fails Refu
 
 fn has_lower_key(a: Request, b: Request) -> Bool { a.key < b.key }
 
+// Takes out the entry that was registered under this very key, even if it's waiting or has been
+// replaced, and returns its value. Entries that replace it or are attached to it go back to
+// waiting. The order is settled again, so entries that its wishes held in place may move.
+pub fn Registry.remove(edit self, key: Str) -> ignorable Value? {
+  value = try @values.swap_remove(key)
+  @requests.retain(request => request.key != key)
+  @layout = settle(@requests) catch _ { panic("fewer entries can't make a conflict") }
+  value
+}
+
 // Returns the key of the present entry that answers to this one: the same key, or its last
 // replacement's.
 pub fn Registry.resolve(self, key: Str) -> Str? {

@@ -1,0 +1,130 @@
+import registry { Registry, Wish }
+import ./helpers { entry, registry_of, replacement, right_after, right_before }
+
+fn waiting_attached(menu: Registry<Text>) -> List<Text> {
+  menu.waiting_attachments().map(attachment => attachment.key)
+}
+
+fn owners_of_dropped(menu: Registry<Text>) -> List<Text> {
+  menu.dropped_wishes().map(made => made.owner)
+}
+
+test "a removal hands back the value and closes the gap, and a second one changes nothing" {
+  var menu = registry_of([entry("new"), entry("open"), entry("save"), entry("quit", phase: 9)])
+  expect menu.position("save") == 2 and menu.position("quit") == 3
+  expect menu.remove("open") == "OPEN"
+  if each(false, true) { expect menu.remove("open") is none }
+
+  expect menu.order() == ["new", "save", "quit"]
+  expect menu.iter().map(((_, value)) => "{value}") == ["NEW", "SAVE", "QUIT"]
+  expect menu.position("save") == 1 and menu.position("quit") == 2
+  expect menu.get("open") is none and menu.resolve("open") is none and menu.position("open") is none
+}
+
+test "removing a replacement hands back its edited value, and its target may be replaced anew" {
+  var menu = registry_of([entry("save"), entry("tools"), replacement("sync", "save")])
+  if edit menu.get("sync") is some(label) { label = "Upload" }
+  expect menu.remove("sync") == "Upload"
+  expect menu.order() == ["save", "tools"] and menu.get("save") == "SAVE"
+
+  menu.insert(replacement("cloud", "save"))
+  expect menu.order() == ["cloud", "tools"]
+}
+
+test "a replaced entry can be removed, and those that name it wait until its key returns" {
+  var menu = registry_of([entry("save"), entry("tools")])
+  menu.insert_all([replacement("sync", "save"), right_after("save_as", "save")])
+  expect menu.remove("save") == "SAVE"
+  expect menu.order() == ["tools"]
+  expect menu.waiting_replacements() == ["sync"] and waiting_attached(menu) == ["save_as"]
+
+  menu.insert(entry("save", phase: 1))
+  expect menu.order() == ["tools", "sync", "save_as"]
+  expect menu.waiting_replacements().is_empty() and menu.waiting_attachments().is_empty()
+}
+
+test "removing the middle of a line of replacements leaves what rests on it waiting" {
+  var menu = registry_of([entry("a"), entry("z"), replacement("b", "a"), replacement("c", "b")])
+  menu.insert_all([right_after("x", "b"), right_after("y", "a")])
+  expect menu.order() == ["c", "x", "y", "z"]
+
+  expect menu.remove("b") == "B"
+  expect menu.order() == ["a", "y", "z"]
+  expect menu.waiting_replacements() == ["c"] and waiting_attached(menu) == ["x"]
+}
+
+test "a waiting entry can be removed, which frees its key" {
+  waiting = each(right_after("recent", "opne"), replacement("recent", "opne"))
+  var menu = registry_of([entry("open"), entry("save"), waiting])
+  expect menu.remove("recent") == "RECENT"
+  expect menu.waiting_replacements().is_empty() and menu.waiting_attachments().is_empty()
+
+  menu.insert(right_after("recent", "open"))
+  expect menu.order() == ["open", "recent", "save"]
+}
+
+test "removing an entry that contradicts itself lets in the one that it kept out" {
+  var menu = registry_of([entry("plugin", [Wish.before("core"), Wish.after("core")])])
+  expect menu.insert(entry("core")) fails :firm_loop(_)
+  expect menu.remove("core") is none
+
+  menu.remove("plugin")
+  expect menu.order().is_empty()
+  menu.insert(entry("core"))
+  expect menu.order() == ["core"]
+}
+
+test "a removed entry's soft wishes, and those aimed at it, leave the dropped list" {
+  wishes = [Wish.before("a").if_possible()]
+  var menu = registry_of([entry("a"), entry("b", wishes, phase: 1), entry("c", wishes, phase: 1)])
+  expect owners_of_dropped(menu) == ["b", "c"]
+
+  menu.remove("b")
+  expect menu.order() == ["a", "c"] and owners_of_dropped(menu) == ["c"]
+
+  menu.remove("a")
+  expect menu.order() == ["c"] and menu.dropped_wishes().is_empty()
+}
+
+test "entries that a removed one held in place are ordered as if it had never arrived" {
+  var menu = registry_of([entry("a", [Wish.after("m")]), entry("m", [Wish.after("z")]), entry("z")])
+  expect menu.order() == ["z", "m", "a"]
+
+  menu.remove("m")
+  expect menu.order() == ["a", "z"]
+}
+
+test "a removal can grant a dropped wish, at the cost of one with a lower priority" {
+  var menu = registry_of([
+    entry("a", [Wish.before("b").if_possible()]),
+    entry("b", [Wish.before("a").if_possible()]),
+    entry("m", [Wish.after("b"), Wish.before("a")]),
+  ])
+
+  expect menu.order() == ["b", "m", "a"] and owners_of_dropped(menu) == ["a"]
+
+  menu.remove("m")
+  expect menu.order() == ["a", "b"] and owners_of_dropped(menu) == ["b"]
+}
+
+test "an entry that goes back to waiting keeps its edited value and its wishes" {
+  var menu = registry_of([entry("a"), entry("z"), right_before("x", "a", [Wish.after("z")])])
+  if edit menu.get("x") is some(label) { label.add(" EDITED") }
+  menu.remove("a")
+  expect menu.insert(entry("a", phase: -1)) fails :firm_loop(_)
+
+  menu.insert(entry("a"))
+  expect menu.order() == ["z", "x", "a"] and menu.get("x") == "X EDITED"
+}
+
+test "a key that others only name isn't registered, so removing it leaves them waiting" {
+  var menu = registry_of([replacement("sync", "save"), right_after("save_as", "save")])
+  expect menu.remove("save") is none
+  expect menu.waiting_replacements() == ["sync"] and waiting_attached(menu) == ["save_as"]
+}
+
+test "the key to remove may come from the registry itself" {
+  var menu = registry_of([entry("save"), replacement("sync", "save")])
+  expect menu.remove(menu.order()[0]) == "SYNC"
+  expect menu.order() == ["save"]
+}
