@@ -30,10 +30,20 @@ fn time_batch(title: Str, batch: [Entry<Int>]) {
   time(title, (edit steps) => steps.insert_all(batch))
 }
 
+fn time_removals(batch: [Entry<Int>]) {
+  var steps = Registry<Int>.new()
+  steps.insert_all(batch)
+  start = Clock.monotonic()
+  for entry in reverse batch { steps.remove(entry.key) }
+  elapsed = Clock.monotonic() - start
+  Console.print("removed one at a time: {elapsed.ms()} ms, {steps.order().size} left")
+}
+
 fn main() {
   for count in [100, 1_000, 5_000] {
     chain = entries(count, number => [Wish.after(key(number + 1))])
     time("one at a time", (edit steps) => for entry in chain { steps.insert(entry) })
+    time_removals(chain)
   }
 
   time_batch("firm chain", entries(batch_size, number => [Wish.after(key(number + 1))]))

@@ -109,20 +109,44 @@ fn expect_agreement(menu: Registry<Text>, model: Model, keys: [Text]) {
   }
 }
 
+fn insert_in_both(edit menu: Registry<Text>, edit model: Model, arrival: Entry<Text>) {
+  proposed = Model { entries: model.entries + [arrival] }
+  {
+    menu.insert(arrival)
+    model = proposed
+  } catch refusal {
+    expect proposed.outcome() is none
+    expect_real_conflict(proposed, refusal)
+  }
+}
+
 test "each insertion agrees with the model, or shows a real conflict" {
   set_time_limit(120s)
   var draws = Draws(each(0..3_000), key_count)
   var menu = Registry<Text>.new(), model = Model { entries: [] }
   for arrival in draws.of_mix(each(Mix.all)) {
-    proposed = Model { entries: model.entries + [arrival] }
-    {
-      menu.insert(arrival)
-      model = proposed
-    } catch refusal {
-      expect proposed.outcome() is none
-      expect_real_conflict(proposed, refusal)
-    }
+    insert_in_both(edit menu, edit model, arrival)
+    expect_agreement(menu, model, draws.keys)
+  }
+}
 
+test "removals agree with the model, as keys leave and return and until none is left" {
+  set_time_limit(120s)
+  var draws = Draws(each(0..1_000), key_count)
+  var menu = Registry<Text>.new(), model = Model { entries: [] }
+  mix = each(Mix.all)
+  for arrival in draws.of_mix(mix) { insert_in_both(edit menu, edit model, arrival) }
+
+  for arrival in draws.of_mix(mix) {
+    key = draws.key()
+    expect menu.remove(key) == model.remove(key)
+    expect_agreement(menu, model, draws.keys)
+    insert_in_both(edit menu, edit model, arrival)
+    expect_agreement(menu, model, draws.keys)
+  }
+
+  for key in draws.keys {
+    expect menu.remove(key) == model.remove(key)
     expect_agreement(menu, model, draws.keys)
   }
 }

@@ -57,6 +57,21 @@ test "a long chain of attachments waits, and can't be closed into a circle" {
   expect menu.order() == List.filled_by(large + 1, number => "{number}")
 }
 
+test "a long chain waits once its first entry is removed, and returns with that key" {
+  var menu = registry_of([entry("0")])
+  menu.insert_all(List.filled_by(large, number => {
+    key = "{number + 1}"
+    if number % 2 == 0 { right_after(key, "{number}") } else { replacement(key, "{number}") }
+  }))
+
+  menu.remove("0")
+  expect menu.order().is_empty()
+  expect menu.waiting_attachments().size + menu.waiting_replacements().size == large
+
+  menu.insert(entry("0"))
+  expect menu.order() == List.filled_by(large / 2 + 1, number => "{2 * number}")
+}
+
 unique type Connection { port: Int }
 
 test "values are moved in, so they needn't be copyable" {

@@ -32,7 +32,7 @@ pub fn Draws.new(seed: Int, key_count: Size) -> Draws {
   Draws { rng, keys, phases }
 }
 
-fn Draws.key(edit self) -> Text { @keys[@rng.below(@keys.size)] }
+pub fn Draws.key(edit self) -> Text { @keys[@rng.below(@keys.size)] }
 
 fn Draws.wish(edit self) -> Wish {
   Wish {

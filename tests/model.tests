@@ -20,6 +20,12 @@ pub fn Model.outcome(self) -> Outcome? {
   Outcome { order: try @lowest_keys_first(orders), dropped }
 }
 
+// The key means the entry that was registered under it, whoever holds its place.
+pub fn Model.remove(edit self, key: Str) -> Text? {
+  at = try @entries.find_where(entry => entry.key == key)
+  @entries.remove(at).value
+}
+
 // The present entries that replace nothing.
 fn Model.originals(self) -> List<Entry<Text>> {
   @entries.filter(entry => entry.place is not :instead_of(_) and @phase(entry.key) is not none)
