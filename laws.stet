@@ -1,8 +1,6 @@
 // What's proved about several calls together.
 part of registry
 
-import ./src/proofs/acceptance { is_among, orderable_entries_have_no_conflict }
-
 // Two registries with the same entries agree, however those arrived and whatever their values are.
 pub proof fn arrival_order_is_ignored(a: Registry<Int>, b: Registry<Int>) {
   require is_permutation(a.requests, b.requests)
@@ -25,6 +23,32 @@ fn insert_again(whole: Registry<Int>, edit other: Registry<Int>, take entries: L
   }
 
   other.insert_all(entries)
+}
+
+// An entry that was just removed can always be put back, with any value, and all that rested on it
+// returns to where it was.
+fn reload(edit registry: Registry<Int>, take entry: Entry<Int>) fails Refusal {
+  proved require registry.requests.has(entry.request())
+  claim succeeds
+  claim identical(registry.layout, old registry.layout)
+
+  spec whole = registry
+  registry.remove(entry.key)
+  spec proposed = registry.requests + [entry.request()]
+  prove every refusal: Refusal { not conflicts.is_real(proposed, refusal) } by {
+    orderable_entries_have_no_conflict(whole.requests, whole.layout, proposed, refusal)
+  }
+
+  proof moving_last_permutes(whole.requests, entry.request())
+  registry.insert(entry)
+  proof permutation_sorted(registry.requests, whole.requests, has_lower_key)
+}
+
+proof fn moving_last_permutes(all: [Request], moved: Request) {
+  require have_different_keys(all), all.has(moved)
+  claim is_permutation(all.filter(request => request.key != moved.key) + [moved], all)
+
+  if all.last() is some(last) and last != moved { moving_last_permutes(all[..all.size - 1], moved) }
 }
 
 // A key finds a value exactly if it has a position, and that's the value of the entry that's there.

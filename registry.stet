@@ -8,6 +8,7 @@ part laws
 
 import ./src/conflicts
 import ./src/layout { Layout, settle }
+import ./src/proofs/acceptance { is_among, orderable_entries_have_no_conflict }
 import ./src/refusals
 import ./src/requests { Request, describes, have_different_keys, is_registered }
 import ./src/rules
@@ -156,10 +157,32 @@ fn has_lower_key(a: Request, b: Request) -> Bool { a.key < b.key }
 // replaced, and returns its value. Entries that replace it or are attached to it go back to
 // waiting. The order is settled again, so entries that its wishes held in place may move.
 pub fn Registry.remove(edit self, key: Str) -> ignorable Value? {
+  claim identical(result, (old @values).get(key))
+  claim if not is_registered(old @requests, key) { identical(self, old self) }
+  claim @requests == (old @requests).filter(request => request.key != key)
+  claim every other: Text {
+    other == key or identical(@values.get(other), (old @values).get(other))
+  }
+
+  // An unloaded plug-in can't be reached, and is blamed for nothing.
+  claim @position(key) is none and not @order().has(key)
+  claim every made in @dropped_wishes() { made.owner != key and made.wish.target != key }
+
   value = try @values.swap_remove(key)
   @requests.retain(request => request.key != key)
-  @layout = settle(@requests) catch _ { panic("fewer entries can't make a conflict") }
+  prove every refusal: Refusal { not conflicts.is_real(@requests, refusal) } by {
+    orderable_entries_have_no_conflict(old @requests, @layout, @requests, refusal)
+  }
+
+  @layout = settle_compatible(@requests)
   value
+}
+
+fn settle_compatible(compatible: [Request]) -> Layout {
+  proved require compatible.strictly_sorted(has_lower_key)
+  proved require every refusal: Refusal { not conflicts.is_real(compatible, refusal) }
+
+  settle(compatible) catch _ { panic("only a real conflict is refused") }
 }
 
 // Returns the key of the present entry that answers to this one: the same key, or its last
