@@ -136,6 +136,8 @@ fn links_for(slots: Slots, forest: Forest, steps: [Step], requests: [Request]) -
 
   if not joins_up(steps) { panic("each route ends where the next wish starts") }
   links = steps.map(step => link_for(slots, forest, step, requests))
+
+  // The links join up because the steps that they show do.
   proof links_join_up(slots, steps, links)
   prove every layout: Layout {
     if rules.keeps_places(requests, layout) { conflicts.has_all_but_breaks_one(layout, links) }

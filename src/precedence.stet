@@ -86,6 +86,8 @@ pub fn ranks(node_count: Size, edges: [Edge]) -> List<Size> {
 
     for at, follower in followers[node] {
       invariant are_counted(edges, placed, blocker_counts, followers[node][at..])
+
+      // Each follower joins the heap as soon as nothing blocks it.
       invariant is_heap(free.items(), is_lower),
         none_are_forgotten(free.items(), placed, blocker_counts)
       invariant are_released_once(free.items(), placed, blocker_counts)

@@ -59,6 +59,7 @@ proof fn order_rules_out_loop(requests: [Request], order: [Size], steps: [Placem
     no_step_has_turn(requests, order, steps, turn, 0)
   }
 
+  // Yet the first step has a turn, which is the contradiction.
   step_has_turn(requests, order, steps, 0)
 }
 
@@ -90,5 +91,4 @@ proof fn no_step_has_turn(
   }
 
   step_has_turn(requests, order, steps, next)
-  prove base_of(steps[at].place) == steps[next].key
 }
