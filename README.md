@@ -27,6 +27,7 @@ demo/main.stet is a longer program, which also handles a refusal.
 |-|-|
 | `insert(entry)` | Adds an entry, or fails with a `Refusal` and changes nothing. |
 | `insert_all(entries)` | Adds all of the entries, or none. |
+| `remove(key)` | Takes out the entry that was registered under that key and returns its value, or none if there's no such entry. It's never refused. |
 | `get(key)` | Returns the value, which you can edit in place. A replaced key finds its replacement's. |
 | `resolve(key)` | Returns the key of the entry that `get` finds. |
 | `position(key)` | Returns where that entry is in the order. |
@@ -63,6 +64,42 @@ fn main() {
 }
 ```
 
+## Unloading a plug-in
+`remove` takes the entry that was registered under that very key, even if it's waiting or has been replaced. So a plug-in that removes its own keys never takes another's entry.
+
+```stet
+import local/registry { Entry, Registry }
+
+fn main() {
+  var menu = Registry<Text>.new()
+  menu.insert_all([Entry { key: "open", value: "Open" }, Entry { key: "save", value: "Save" }])
+
+  // A cloud plug-in loads, and another plug-in attaches an item to one of its two.
+  cloud: List<Entry<Text>> = [
+    Entry { key: "sync", value: "Save online", place: :instead_of("save") },
+    Entry { key: "share", value: "Share" },
+  ]
+
+  menu.insert_all(cloud)
+  menu.insert(Entry { key: "mail", value: "Share by mail", place: :right_after("share") })
+
+  // Unloaded: open, save
+  for entry in cloud { menu.remove(entry.key) }
+  Console.print(menu.order().join(", "))
+
+  // "mail" is attached right after "share"
+  for waiting in menu.waiting_attachments() { Console.print("{waiting}") }
+
+  // Reloaded: open, sync, share, mail
+  menu.insert_all(cloud)
+  Console.print(menu.order().join(", "))
+}
+```
+
+- When a replacement is removed, the entry that it replaced has its place back, with its own value.
+- Entries that replace the removed key or are attached to it stay registered, and wait along with whatever rests on them. They return when that key does.
+- The order and the dropped wishes become what they'd be if the entry had never arrived. Usually the entries behind it just move up. But any that it held in place may move too, and a dropped wish may now be granted, even at the cost of one with a lower priority.
+
 ## How the order is settled
 1. **Phases** come first, lowest to highest. The default is 0, and an attached entry has its anchor's.
 2. **Groups** are never broken up. An entry's group is the groups of those attached before it, then the entry, and then the groups of those attached after it. Whole groups move to grant wishes.
@@ -93,7 +130,7 @@ firm wishes form a loop: save -> share ("share" must come after "save"), share -
 A refusal doesn't hand the entries back, so a value that can't be copied, such as a connection, is dropped with it.
 
 ## Speed
-Lookups take constant time, and iteration does no sorting. Each insertion settles the whole order again, so give thousands of entries to `insert_all`. In bench/main.stet, 1,000 entries take about 60 ms one at a time and 5,000 under 2 s, while a batch of 100,000 takes 60 ms. Attachments about double that, however deeply they're nested: a batch of 100,000, each attached to the one before and with a firm wish to come after the first, takes about 0.1 s.
+Lookups take constant time, and iteration does no sorting. Each insertion settles the whole order again, so give thousands of entries to `insert_all`. In bench/main.stet, 1,000 entries take about 60 ms one at a time and 5,000 under 2 s, while a batch of 100,000 takes 60 ms. Attachments about double that, however deeply they're nested: a batch of 100,000, each attached to the one before and with a firm wish to come after the first, takes about 0.1 s. A removal also settles the whole order, and costs about as much as a single insertion.
 
 Conflicts among soft wishes cost more. Every soft wish that's on a loop of wishes takes a search, even if it's kept, and one bad wish can put them all on a loop. Then a batch of 10,000 entries takes about 0.3 s, and one of 100,000 takes 15 to 40 s. One at a time, 1,000 such entries take under a second, but 5,000 can take 100 s.
 
@@ -117,6 +154,13 @@ The claims are in registry.stet and laws.stet, and src/rules.stet and src/confli
 - Each link of a firm loop is between present entries, and gives their real phases, a firm wish that was made about them or an attachment between them. No order that keeps the phases and the groups grants all of the loop's wishes. That the links join up, and still conflict once detours are taken out, is checked on every such refusal, and not proved of the search.
 - A registry never holds entries that conflict, and entries that are accepted in one order are never refused in another, or in other batches.
 - A refusal changes nothing, and settling the order always ends.
+
+**Removals**
+- A removal takes out just the entry that was named, and returns its value. Every other entry keeps its value, and the place and the wishes that it asked for.
+- Removing a key that isn't registered returns none and changes nothing.
+- The entries that are left never conflict, and all of the rules above hold for them.
+- The removed key has no position and isn't in the order, and no dropped wish is its own or aimed at it.
+- An entry that was just removed is always accepted again, which restores the order and the dropped wishes.
 
 **Lookups**
 - An insertion keeps each entry's key, place, wishes and value as they were given, and leaves the other values alone.
@@ -142,4 +186,4 @@ A bug in one of these would be a panic, and not a wrong order or a wrong refusal
 - `Wish.before`, `Wish.after` and `if_possible` build the wishes that they name, the default phase is 0, and refusals and wishes print as the right sentences.
 - An edit through `get` reaches that value and no other.
 
-Single insertions and batches, with and without attachments, are also compared with a model that tries every possible order, on awkward keys and phases. It shares no logic with the code or the claims.
+Single insertions, batches and removals, with and without attachments, are also compared with a model that tries every possible order, on awkward keys and phases. It shares no logic with the code or the claims.
