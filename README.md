@@ -65,7 +65,7 @@ fn main() {
 ```
 
 ## Unloading a plug-in
-`remove` takes the entry that was registered under that very key, even if it's waiting or has been replaced. So a plug-in that removes its own keys never takes another's entry.
+`remove` takes the entry that was registered under that very key, even if it's waiting or has been replaced. So a plug-in that removes the keys that it registered never takes another's entry. Don't unload one whose batch was refused, since its keys may be someone else's.
 
 ```stet
 import local/registry { Entry, Registry }
@@ -135,12 +135,12 @@ Lookups take constant time, and iteration does no sorting. Each insertion settle
 Conflicts among soft wishes cost more. Every soft wish that's on a loop of wishes takes a search, even if it's kept, and one bad wish can put them all on a loop. Then a batch of 10,000 entries takes about 0.3 s, and one of 100,000 takes 15 to 40 s. One at a time, 1,000 such entries take under a second, but 5,000 can take 100 s.
 
 ## What's proved
-The claims are in registry.stet and laws.stet, and src/rules.stet and src/conflicts.stet define their terms.
+The claims are in registry.stet and laws.stet, and src/rules.stet and src/conflicts.stet define their terms. In these rules, an entry's wishes include those that it inherits. A dormant wish, or one between an entry and its own replacement, asks for nothing, so it never counts as broken.
 
 **The order**
-- Every firm wish between present entries holds, and a lower phase comes first, with all that's attached to its entries. That includes inherited wishes, apart from those between an entry and its own replacement.
+- Every firm wish between present entries holds, and a lower phase comes first, with all that's attached to its entries.
 - An attached entry that's present is on the side of its anchor that it asked for, and nothing from outside the anchor's group comes between them.
-- An entry only comes after a sibling with a higher key if a wish between present entries held its group back. So a dormant wish moves nothing.
+- An entry only comes after a sibling with a higher key if a wish between present entries held its group back. So a dormant wish moves nothing. A replacement takes its turn by the key of the entry that first had its place.
 - Two registries with the same entries have the same order and dropped wishes, however those entries arrived.
 - A replacement has its target's position, or none while the target has none. An attached entry has a position exactly if its anchor does. A key that was never registered has none.
 - The order has each entry exactly once, apart from those that are replaced or waiting, and has nothing else.
@@ -151,7 +151,8 @@ The claims are in registry.stet and laws.stet, and src/rules.stet and src/confli
 
 **Refusals**
 - Entries are refused only for the conflict that's shown: the key really is there twice, both rivals replace that target, or the replacements and attachments form that circle.
-- Each link of a firm loop is between present entries, and gives their real phases, a firm wish that was made about them or an attachment between them. No order that keeps the phases and the groups grants all of the loop's wishes. That the links join up, and still conflict once detours are taken out, is checked on every such refusal, and not proved of the search.
+- Each link of a firm loop is true of its two entries: it gives their phases, a firm wish about them or an attachment between them.
+- No order that keeps the phases and the groups grants all of a firm loop's wishes.
 - A registry never holds entries that conflict, and entries that are accepted in one order are never refused in another, or in other batches.
 - A refusal changes nothing, and settling the order always ends.
 
@@ -160,7 +161,7 @@ The claims are in registry.stet and laws.stet, and src/rules.stet and src/confli
 - Removing a key that isn't registered returns none and changes nothing.
 - The entries that are left never conflict, and all of the rules above hold for them.
 - The removed key has no position and isn't in the order, and no dropped wish is its own or aimed at it.
-- An entry that was just removed is always accepted again, which restores the order and the dropped wishes.
+- A removed entry is always accepted again if it asks for the same place and wishes, and nothing else has changed meanwhile. That restores the order and the dropped wishes.
 
 **Lookups**
 - An insertion keeps each entry's key, place, wishes and value as they were given, and leaves the other values alone.
@@ -168,7 +169,7 @@ The claims are in registry.stet and laws.stet, and src/rules.stet and src/confli
 - `iter` visits exactly the keys of the order, each with the value that `get` finds.
 - `waiting_replacements` lists exactly the replacements that have no position, and `waiting_attachments` the attached entries that have none, with the sides and anchors that they named. Both are sorted by key.
 
-**Where the proofs stop.** They cover calls that return or are refused, and don't rule out a panic. They are checked for registries of Ints, but the code never looks inside a value.
+**Where the proofs stop.** They cover calls that return or are refused, and don't rule out a panic. The searches for loops of wishes and circles of attachments aren't proved. That they miss none, and that the one shown is a real conflict, is checked on every call, as the next section says. The claims are proved for registries of Ints, but the code never looks inside a value.
 
 ## What's checked at run time
 A bug in one of these would be a panic, and not a wrong order or a wrong refusal:
