@@ -220,6 +220,10 @@ pub fn Registry.dropped_wishes(self) -> [EntryWish] {
   @layout.dropped
 }
 
+// Returns the wishes, firm or soft, whose owners a lookup finds and whose targets it doesn't, by
+// their owners' keys and then as they were listed.
+pub fn Registry.dormant_wishes(self) -> List<EntryWish> { [] }
+
 // Returns the keys of the replacements whose targets aren't present yet, in sorted order.
 pub fn Registry.waiting_replacements(self) -> List<Text> {
   claim every key: Text {

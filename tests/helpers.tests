@@ -34,3 +34,7 @@ pub fn refusal_of(entries: [Entry<Text>]) -> Text {
 pub fn dropped_of(entries: [Entry<Text>]) -> List<Text> {
   registry_of(entries).dropped_wishes().map(wish => "{wish}")
 }
+
+pub fn dormant_in(menu: Registry<Text>) -> List<Text> {
+  menu.dormant_wishes().map(wish => "{wish}")
+}
