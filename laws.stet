@@ -51,6 +51,20 @@ proof fn moving_last_permutes(all: [Request], moved: Request) {
   if all.last() is some(last) and last != moved { moving_last_permutes(all[..all.size - 1], moved) }
 }
 
+// No wish lapses in silence. If a lookup finds its owner, then it's listed as dormant or dropped,
+// or else a lookup finds its target too and the order respects it.
+pub proof fn no_wish_lapses_in_silence(registry: Registry<Int>, made: EntryWish) {
+  require any request in registry.requests {
+    request.key == made.owner and request.wishes.has(made.wish)
+  }
+
+  require registry.get(made.owner) is not none
+  claim registry.dormant_wishes().has(made)
+    or registry.dropped_wishes().has(made)
+    or (registry.get(made.wish.target) is not none
+      and rules.is_respected(registry.layout, made.owner, made.wish))
+}
+
 // A key finds a value exactly if it has a position, and that's the value of the entry that's there.
 pub proof fn get_finds_the_holders_value(registry: Registry<Int>, key: Str) {
   claim if registry.position(key) is some(at) {

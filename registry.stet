@@ -10,7 +10,7 @@ import ./src/conflicts
 import ./src/layout { Layout, settle }
 import ./src/proofs/acceptance { is_among, orderable_entries_have_no_conflict }
 import ./src/refusals
-import ./src/requests { Request, describes, have_different_keys, is_registered }
+import ./src/requests { Request, all_wishes, describes, have_different_keys, is_registered }
 import ./src/rules
 
 pub type Place = requests.Place
@@ -222,7 +222,12 @@ pub fn Registry.dropped_wishes(self) -> [EntryWish] {
 
 // Returns the wishes, firm or soft, whose owners a lookup finds and whose targets it doesn't, by
 // their owners' keys and then as they were listed.
-pub fn Registry.dormant_wishes(self) -> List<EntryWish> { [] }
+pub fn Registry.dormant_wishes(self) -> List<EntryWish> {
+  claim result == all_wishes(@requests)
+    .filter(made => @position(made.owner) is not none and @position(made.wish.target) is none)
+
+  []
+}
 
 // Returns the keys of the replacements whose targets aren't present yet, in sorted order.
 pub fn Registry.waiting_replacements(self) -> List<Text> {

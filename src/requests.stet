@@ -95,6 +95,11 @@ pub spec fn replaces(requests: [Request], key: Text, target: Text) -> Bool {
   }
 }
 
+// Every wish, in the order of their owners and then as each lists them.
+pub spec fn all_wishes(requests: [Request]) -> [EntryWish] {
+  requests.flat_map(request => request.wishes.map(wish => EntryWish { owner: request.key, wish }))
+}
+
 // The wishes of one strength, in the order of their owners and then as each lists them.
 pub spec fn wishes_of(requests: [Request], strength: Strength) -> [EntryWish] {
   requests.flat_map(request => made_by(request.key, request.wishes, strength))

@@ -92,6 +92,7 @@ fn expect_agreement(menu: Registry<Text>, model: Model, keys: [Text]) {
   outcome = model.outcome() else panic("the registry accepted entries that conflict")
   expect menu.order() == outcome.order
   expect menu.dropped_wishes() == outcome.dropped
+  expect menu.dormant_wishes() == model.dormant()
   expect menu.iter().map(((key, _)) => "{key}") == outcome.order
   for (key, value) in menu.iter() { expect model.value(key) == value }
 

@@ -132,11 +132,18 @@ pub fn Model.value(self, key: Str) -> Text? {
 }
 
 // In order of priority.
-pub fn Model.wishes(self, strength: Strength) -> List<EntryWish> {
+fn Model.all_wishes(self) -> List<EntryWish> {
   @entries
     .sorted_by(entry => entry.key)
     .flat_map(entry => entry.wishes.map(wish => EntryWish { owner: entry.key, wish }))
-    .filter(made => made.wish.strength == strength)
+}
+
+pub fn Model.wishes(self, strength: Strength) -> List<EntryWish> {
+  @all_wishes().filter(made => made.wish.strength == strength)
+}
+
+pub fn Model.dormant(self) -> List<EntryWish> {
+  @all_wishes().filter(made => @value(made.owner) is not none and @value(made.wish.target) is none)
 }
 
 // Returns the present entries that a wish wants first and second.
