@@ -15,7 +15,8 @@
    and the entries attached to it.
 5. Every entry is in the order exactly once, unless it's replaced or waits for its target or anchor.
 6. A soft wish between present entries holds or is listed as dropped, and is never dropped needlessly.
-7. A wish about an absent key does nothing until that key appears.
+7. A wish about an absent key does nothing until that key appears. The dormant list has exactly the
+   wishes whose owners a lookup finds and whose targets it doesn't.
 8. An attached entry that's present is on the side of its anchor that it asked for, and nothing from
    outside the anchor's group comes between them.
 9. A removal is never refused. It takes out just the entry that was registered under the key, even
@@ -34,8 +35,8 @@
   come both before and after "core" gets in, and "core" is then refused until the plug-in is
   removed. The same goes for one that's attached right after "core" and must come before it.
 - Between a replacement's own soft wish and one that it inherits, the lower of the two keys wins.
-- A wish between an entry and its own replacement has no effect, even a firm one, and a soft one
-  isn't listed as dropped.
+- A wish between an entry and its own replacement has no effect, even a firm one, and isn't
+  listed as dropped or dormant.
 - A refusal doesn't hand the entries back, so a value that can't be copied is lost with its batch.
 - Where soft wishes conflict, 1,000 entries one at a time and 10,000 in a batch are enough. A batch
   of 20,000, each attached to the one before and with a firm wish, takes a few seconds at most.

@@ -18,6 +18,11 @@ fn main() {
 
   // "save" would like to come after "quit"
   for wish in menu.dropped_wishes() { Console.print("{wish}") }
+
+  // Without "sync", a wish about it lies dormant: "help" must come after "sync"
+  menu.insert(Entry { key: "help", value: "Help", wishes: [Wish.after("sync")] })
+  menu.remove("sync")
+  for wish in menu.dormant_wishes() { Console.print("{wish}") }
 }
 ```
 
@@ -33,6 +38,7 @@ demo/main.stet is a longer program, which also handles a refusal.
 | `position(key)` | Returns where that entry is in the order. |
 | `order()`, `iter()` | Give the keys in order, or each key with its value. |
 | `dropped_wishes()` | Lists the soft wishes that couldn't be kept. |
+| `dormant_wishes()` | Lists the wishes, firm or soft, whose owners a lookup finds and whose targets it doesn't. So a waiting target counts as absent, a replaced owner's wishes are listed, and a waiting entry's own aren't. Like dropped wishes, they're shown as written, by their owners' keys and then as each lists them. |
 | `waiting_replacements()` | Lists the replacements whose targets aren't present yet. |
 | `waiting_attachments()` | Lists the attached entries whose anchors aren't present yet, each with the side and the anchor that it named, sorted by key. |
 
@@ -103,7 +109,7 @@ fn main() {
 ## How the order is settled
 1. **Phases** come first, lowest to highest. The default is 0, and an attached entry has its anchor's.
 2. **Groups** are never broken up. An entry's group is the groups of those attached before it, then the entry, and then the groups of those attached after it. Whole groups move to grant wishes.
-3. **Firm wishes** all hold. `Wish.before(key)` means anywhere earlier, and `Wish.after(key)` anywhere later. A wish about an absent key lies dormant.
+3. **Firm wishes** all hold. `Wish.before(key)` means anywhere earlier, and `Wish.after(key)` anywhere later. A wish about an absent key lies dormant, and `dormant_wishes` lists it.
 4. **Soft wishes,** made with `.if_possible()`, are tried in the order of their owners' keys, and then as each entry lists them. One is dropped only if it contradicts the phases, the groups, the firm wishes and the soft ones kept so far.
 5. **Keys** decide the rest, among *siblings*: the unattached entries of a phase, or those on one side of one anchor. Of the siblings whose groups are free to go next, the one whose own key has the lowest bytes does.
 
@@ -148,6 +154,10 @@ The claims are in registry.stet and laws.stet, and src/rules.stet and src/confli
 **Soft wishes**
 - The dropped list is exactly the soft wishes that were made and that the order breaks, in order of priority.
 - None is dropped needlessly. Any order that granted one would break a phase, a group, a firm wish, or a soft wish of higher priority that holds now.
+
+**Dormant wishes**
+- The dormant list is exactly the wishes whose owners a lookup finds and whose targets it doesn't, each as often as it was made, by their owners' keys and then as they were listed.
+- No wish lapses in silence. If a lookup finds its owner, then it holds, is listed as dropped or dormant, or is between an entry and its own replacement.
 
 **Refusals**
 - Entries are refused only for the conflict that's shown: the key really is there twice, both rivals replace that target, or the replacements and attachments form that circle.

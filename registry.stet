@@ -226,7 +226,9 @@ pub fn Registry.dormant_wishes(self) -> List<EntryWish> {
   claim result == all_wishes(@requests)
     .filter(made => @position(made.owner) is not none and @position(made.wish.target) is none)
 
-  []
+  @requests
+    .flat_map(request => request.wishes.map(wish => EntryWish { owner: request.key, wish }))
+    .filter(made => @position(made.owner) is not none and @position(made.wish.target) is none)
 }
 
 // Returns the keys of the replacements whose targets aren't present yet, in sorted order.
