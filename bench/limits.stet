@@ -1,5 +1,6 @@
 // Checks that large registries come out right within their time limits. test/limits.sh runs it.
-import registry { Entry, EntryWish, Registry }
+import random { Rng }
+import registry { Entry, EntryWish, Registry, Wish }
 import ./shapes { pipeline, plug_in, step_keys }
 
 type Report { miss_count: Int = 0 }
@@ -45,8 +46,53 @@ fn check_one_plug_in(edit report: Report) {
   }
 }
 
+// Steps whose wishes all agree with the order of these keys. Each has a wish about the one before
+// it, which may be firm, and 20 soft ones about others nearby. Either end may make a wish.
+fn draw_agreeing_steps(edit rng: Rng, keys: [Text]) -> List<Entry<Int>> {
+  var steps = keys.map(key => Entry { key, value: 0 })
+  firm_percent = [100, 90, 0][rng.below(3)]
+  reach = 5 + rng.below(25)
+  for later in 1..keys.size {
+    for made in 0..=20 {
+      earlier = later - if made == 0 { 1 } else { 1 + rng.below(min(reach, later)) }
+      (owner, wish) = if rng.below(2) == 0 {
+        (later, Wish.after(keys[earlier]))
+      } else {
+        (earlier, Wish.before(keys[later]))
+      }
+
+      is_firm = made == 0 and rng.below(100) < firm_percent
+      steps[owner].wishes.push(if is_firm { wish } else { wish.if_possible() })
+    }
+  }
+
+  steps
+}
+
+// However many wishes a few plug-ins put on a loop, those that are kept mustn't cost much. Where
+// the steps aren't firmly chained, a few hundred are dropped, so the limit is longer.
+fn check_drawn_plug_ins(edit report: Report) {
+  for seed in 0..12 {
+    var rng = random.new(u64(seed)), keys = step_keys(10_000)
+    if rng.below(2) == 0 { rng.shuffle(edit keys) }
+    var batch = draw_agreeing_steps(edit rng, keys)
+    for number in 0..=rng.below(5) {
+      key = ["a", keys[rng.below(keys.size)], "z"][rng.below(3)] + "plug{number}"
+      var plug = plug_in(key, keys[rng.below(1_000)], keys[keys.size - 1 - rng.below(1_000)])
+      rng.shuffle(edit plug.wishes)
+      if rng.below(3) == 0 { plug.wishes[0].strength = :firm }
+      batch.push(plug)
+    }
+
+    var steps = Registry<Int>.new()
+    report.time("drawn steps and plug-ins {seed}", 5s, () => steps.insert_all(batch))
+    report.check("the plug-ins conflict with the steps", not steps.dropped_wishes().is_empty())
+  }
+}
+
 fn main() -> u8 {
   var report = Report {}
   check_one_plug_in(edit report)
+  check_drawn_plug_ins(edit report)
   if report.miss_count == 0 { 0 } else { 1 }
 }
