@@ -160,6 +160,11 @@ fn joins_up(edges: [Edge], indexes: [Int]) -> Bool {
   true
 }
 
+// A plan takes a pass over the whole graph, and may only spare the searches up to the next edge
+// that's left out. So searches first get to waste this many steps for each node and edge. With much
+// less, plans slow down a tangle in which many edges are left out.
+const patience = 24
+
 // Returns the firm edges, followed by each soft edge in turn that makes no loop with those that
 // were kept before it.
 pub fn with_compatible(node_count: Size, firm: [Edge], soft: [Edge]) -> List<Edge> {
@@ -175,10 +180,9 @@ pub fn with_compatible(node_count: Size, firm: [Edge], soft: [Edge]) -> List<Edg
 
   // A loop never leaves its strongly connected group, so only the edges within one need a search.
   groups = network_of(node_count, firm + soft).graph.strongly_connected_components().labels
-  var contested = Reachability(node_count)
-  for edge in firm {
-    if groups[edge.earlier] == groups[edge.later] { contested.add(edge.earlier, edge.later) }
-  }
+  firm_in_groups = firm.filter(edge => groups[edge.earlier] == groups[edge.later])
+  var contested = Reachability(node_count, firm_in_groups)
+  allowed_waste = patience * (node_count + firm.size + soft.size)
 
   var kept = copy firm
   for at, edge in soft {
@@ -196,8 +200,8 @@ pub fn with_compatible(node_count: Size, firm: [Edge], soft: [Edge]) -> List<Edg
     }
 
     if groups[edge.earlier] == groups[edge.later] {
-      if contested.has_path(edge.later, edge.earlier) { continue }
-      contested.add(edge.earlier, edge.later)
+      if contested.wasted_steps > allowed_waste { contested.plan_for(soft[at..]) }
+      if not contested.try_add(edge) { continue }
     }
 
     kept.push(edge)

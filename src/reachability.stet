@@ -1,24 +1,110 @@
-// A directed graph that grows an edge at a time, and says whether one node leads to another.
+// A directed graph that grows an edge at a time, and turns away each one that would close a loop.
 part proofs/reachability
 
+import ./precedence { Edge, are_kept_by }
 import ./ranking { Ranking }
 
-// It searches from both ends in turn, and stops when either has nowhere left to go. So extending a
-// long chain at either end takes constant time.
-pub type Reachability { forward: Search, backward: Search }
+// Each node has a level, and no edge leads to a lower one. So an edge that climbs can't close a
+// loop, and only the others take a search. It searches from both ends in turn, and stops when
+// either has nowhere left to go. So extending a long chain at either end takes constant time.
+pub type Reachability {
+  forward: Search,
+  backward: Search,
+  levels: List<Size>,
+  // The edges that were followed since the last plan, in searches that found no loop.
+  pub readonly wasted_steps: Int = 0,
+}
 
 // Whether no edge leads down to a lower rank.
 pub spec fn Reachability.agrees_with(self, ranking: Ranking) -> Bool {
   lead_ahead(@forward.neighbors, ranking, 1) and lead_ahead(@backward.neighbors, ranking, -1)
 }
 
-pub fn Reachability.new(node_count: Size) -> Reachability {
-  claim every ranking: Ranking { result.agrees_with(ranking) }
+// Starts with these edges, and with all of the nodes on one level.
+pub fn Reachability.new(node_count: Size, edges: [Edge]) -> Reachability {
+  claim every ranking: Ranking {
+    if are_kept_by(edges, ranking) { result.agrees_with(ranking) }
+  }
 
-  Reachability { forward: Search(node_count), backward: Search(node_count) }
+  levels = List<Size>.filled(node_count, 0)
+  var paths = Reachability { forward: Search(node_count), backward: Search(node_count), levels }
+  for edge in edges { paths.add(edge.earlier, edge.later) }
+  paths
 }
 
-pub fn Reachability.add(edit self, source: Size, target: Size) {
+// Adds an edge unless it would close a loop, and returns whether it did.
+pub fn Reachability.try_add(edit self, edge: Edge) -> Bool {
+  claim every ranking: Ranking {
+    if (old self).agrees_with(ranking) and edge.is_kept_by(ranking) { result }
+  }
+
+  claim every ranking: Ranking {
+    if (old self).agrees_with(ranking) and (edge.is_kept_by(ranking) or not result) {
+      @agrees_with(ranking)
+    }
+  }
+
+  high = @levels[edge.earlier]
+  low = @levels[edge.later]
+  if low <= high {
+    if @has_path(edge.later, edge.earlier) { return false }
+    turns = min(@forward.queue.size, @backward.queue.size)
+    @wasted_steps += @forward.steps_in(turns) + @backward.steps_in(turns)
+
+    // One search has seen all that it can, so no other node has to change its level.
+    if @forward.queue.size == turns {
+      for node in @forward.queue { @levels[node] = max(high, @levels[node]) }
+    } else {
+      for node in @backward.queue { @levels[node] = min(low, @levels[node]) }
+    }
+  }
+
+  @add(edge.earlier, edge.later)
+  true
+}
+
+// Sets the levels so that each of the coming edges climbs, up to the first that closes a loop. It
+// takes one pass over all of the edges, and there must be no loop among those that were added.
+pub fn Reachability.plan_for(edit self, coming: [Edge]) {
+  claim @forward.neighbors == old @forward.neighbors, @backward.neighbors == old @backward.neighbors
+
+  var followers = copy @forward.neighbors
+  var blocker_counts = @backward.neighbors.map(blockers => Int(blockers.size))
+  for edge in coming {
+    followers[edge.earlier].push(edge.later)
+    blocker_counts[edge.later] += 1
+  }
+
+  var free = List<Size>.filled_by(@levels.size, node => node), planned = coming
+  free.retain(node => blocker_counts[node] == 0)
+  for level in 0..@levels.size {
+    // While a loop blocks every node that's left, the plan gives up its last edge. That's the last
+    // of its node's followers, unless the node has its level and so has none left.
+    while free.is_empty() {
+      decreases planned.size
+
+      last = planned.last() else panic("the edges that were added have no loop")
+      planned = planned[..planned.size - 1]
+      if followers[last.earlier].pop() is some(later) {
+        unblock(later, edit blocker_counts, edit free)
+      }
+    }
+
+    node = free.pop() else panic("a node is free")
+    @levels[node] = level
+    for later in followers[node] { unblock(later, edit blocker_counts, edit free) }
+    followers[node].clear()
+  }
+
+  @wasted_steps = 0
+}
+
+fn unblock(node: Size, edit blocker_counts: List<Int>, edit free: List<Size>) {
+  blocker_counts[node] -= 1
+  if blocker_counts[node] == 0 { free.push(node) }
+}
+
+fn Reachability.add(edit self, source: Size, target: Size) {
   claim every ranking: Ranking {
     if (old self).agrees_with(ranking) and ranking.of(source) <= ranking.of(target) {
       @agrees_with(ranking)
@@ -30,7 +116,7 @@ pub fn Reachability.add(edit self, source: Size, target: Size) {
 }
 
 // Every node has a path to itself.
-pub fn Reachability.has_path(edit self, source: Size, target: Size) -> Bool {
+fn Reachability.has_path(edit self, source: Size, target: Size) -> Bool {
   claim @forward.neighbors == old @forward.neighbors, @backward.neighbors == old @backward.neighbors
 
   // A path that it finds is really there: no ranking of the edges can put the target first.
@@ -97,3 +183,6 @@ fn Search.meets(edit self, other: Search, turn: Size) -> Bool {
 
   false
 }
+
+// Returns the number of edges that it followed in its first turns.
+fn Search.steps_in(self, turns: Size) -> Int { @queue[..turns].sum(node => @neighbors[node].size) }
