@@ -178,6 +178,12 @@ pub fn Registry.remove(edit self, key: Str) -> ignorable Value? {
   value
 }
 
+// Takes out each of these keys' entries, as `remove` would in turn. Returns an answer for each key:
+// its value, or none if it isn't registered or came earlier in the list.
+pub fn Registry.remove_all(edit self, keys: [Text]) -> ignorable List<Value?> {
+  keys.map(key => @remove(key))
+}
+
 fn settle_compatible(compatible: [Request]) -> Layout {
   proved require compatible.strictly_sorted(has_lower_key)
   proved require every refusal: Refusal { not conflicts.is_real(compatible, refusal) }

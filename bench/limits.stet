@@ -1,7 +1,7 @@
 // Checks that large registries come out right within their time limits. test/limits.sh runs it.
 import random { Rng }
 import registry { Entry, EntryWish, Registry, Wish }
-import ./shapes { pipeline, plug_in, step_keys }
+import ./shapes { pipeline, plug_in, step_keys, tangle }
 
 type Report { miss_count: Int = 0 }
 
@@ -90,9 +90,29 @@ fn check_drawn_plug_ins(edit report: Report) {
   }
 }
 
+fn check_unloading(edit report: Report) {
+  var rng = random.new(1), loaded = Registry<Int>.new(), fresh = Registry<Int>.new()
+  var entries = tangle(edit rng, step_keys(10_000), 3)
+  loaded.insert_all(entries)
+
+  rng.shuffle(edit entries)
+  fresh.insert_all(entries[1_000..])
+  leaving = entries[..1_000]
+  var values = List<Int?>()
+  report.time("1,000 of 10,000 tangled entries removed together", 2s, () => {
+    values = loaded.remove_all(leaving.map(entry => entry.key))
+  })
+
+  report.check("the removed values", values == leaving.map(entry => some(entry.value)))
+  report.check("the order that's left", loaded.order() == fresh.order())
+  report.check("the dropped wishes", loaded.dropped_wishes() == fresh.dropped_wishes())
+  report.check("the dormant wishes", loaded.dormant_wishes() == fresh.dormant_wishes())
+}
+
 fn main() -> u8 {
   var report = Report {}
   check_one_plug_in(edit report)
   check_drawn_plug_ins(edit report)
+  check_unloading(edit report)
   if report.miss_count == 0 { 0 } else { 1 }
 }

@@ -1,4 +1,5 @@
 // Large registries that both the benchmark and the time limits use.
+import random { Rng }
 import registry { Entry, Wish }
 
 pub fn step_keys(count: Size) -> List<Text> { List.filled_by(count, number => "step{number}") }
@@ -20,4 +21,12 @@ pub fn plug_in(key: Str, first: Str, last: Str) -> Entry<Int> {
     value: -1,
     wishes: [Wish.before(first).if_possible(), Wish.after(last).if_possible()],
   }
+}
+
+// Each entry would like to come after `wish_count` random ones.
+pub fn tangle(edit rng: Rng, keys: [Text], wish_count: Size) -> List<Entry<Int>> {
+  List.filled_by(keys.size, at => {
+    wishes = List.filled_by(wish_count, _ => Wish.after(keys[rng.below(keys.size)]).if_possible())
+    Entry { key: keys[at], value: at, wishes }
+  })
 }

@@ -86,3 +86,9 @@ test "a removal moves the value out, so it needn't be copyable" {
   connections.insert(Entry { key: "mail", value: Connection { port: 25 } })
   expect connections.remove("mail") is some(connection) and connection.port == 25
 }
+
+test "removing keys together moves their values out too" {
+  var connections = Registry<Connection>.new()
+  connections.insert(Entry { key: "mail", value: Connection { port: 25 } })
+  expect connections.remove_all(["mail", "mail"]).map(removed => removed?.port) == [25, none]
+}

@@ -1,5 +1,5 @@
-import registry { Registry, Wish }
-import ./helpers { entry, registry_of, replacement, right_after, right_before }
+import registry { Entry, Registry, Wish }
+import ./helpers { dormant_in, entry, registry_of, replacement, right_after, right_before }
 
 fn waiting_attached(menu: Registry<Text>) -> List<Text> {
   menu.waiting_attachments().map(attachment => attachment.key)
@@ -127,4 +127,37 @@ test "the key to remove may come from the registry itself" {
   var menu = registry_of([entry("save"), replacement("sync", "save")])
   expect menu.remove(menu.order()[0]) == "SYNC"
   expect menu.order() == ["save"]
+}
+
+test "keys that are removed together each get an answer, and an empty list changes nothing" {
+  var menu = registry_of([
+    Entry { key: "open", value: "Open" },
+    Entry { key: "save", value: "Save" },
+    Entry { key: "share", value: "Share" },
+    Entry { key: "sync", value: "Sync", place: :instead_of("save") },
+    right_after("mail", "share"),
+  ])
+
+  expect menu.remove_all(["share", "help", "sync", "share"]) == ["Share", none, "Sync", none]
+  if each(false, true) { expect menu.remove_all([]).is_empty() }
+
+  expect menu.order() == ["open", "save"] and menu.get("save") == "Save"
+  expect waiting_attached(menu) == ["mail"]
+}
+
+test "an entry and its replacement can be removed together, in either order" {
+  var menu = registry_of([
+    entry("a", [Wish.after("b").if_possible()]),
+    entry("b", [Wish.after("c").if_possible()]),
+    entry("c", [Wish.after("a").if_possible()]),
+    replacement("d", "b"),
+  ])
+
+  expect menu.order() == ["c", "d", "a"] and owners_of_dropped(menu) == ["c"]
+
+  keys: List<Text> = each(["b", "d"], ["d", "b"])
+  expect menu.remove_all(keys) == keys.map(key => some(key.upper_ascii()))
+  expect menu.order() == ["a", "c"] and menu.dropped_wishes().is_empty()
+  expect menu.waiting_replacements().is_empty() and menu.waiting_attachments().is_empty()
+  expect dormant_in(menu) == [`"a" would like to come after "b"`]
 }
