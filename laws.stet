@@ -51,6 +51,37 @@ proof fn moving_last_permutes(all: [Request], moved: Request) {
   if all.last() is some(last) and last != moved { moving_last_permutes(all[..all.size - 1], moved) }
 }
 
+// Removing keys together hands back the same values, and leaves the same registry, as removing them
+// one by one.
+fn remove_both_ways(
+  edit together: Registry<Int>,
+  edit singly: Registry<Int>,
+  keys: [Text],
+) -> (List<Int?>, List<Int?>) {
+  proved require identical(together, singly)
+  claim result.0 == result.1
+  claim together.values == singly.values and together.requests == singly.requests
+  claim identical(together.layout, singly.layout)
+
+  var one_by_one = List<Int?>()
+  for at, key in keys {
+    invariant singly.requests
+      == together.requests.filter(request => not keys[..at].has(request.key))
+    invariant every other: Text {
+      singly.values.get(other)
+        == if keys[..at].has(other) { none } else { together.values.get(other) }
+    }
+
+    invariant every done, value in one_by_one {
+      value == if keys[..done].has(keys[done]) { none } else { together.values.get(keys[done]) }
+    }
+
+    one_by_one.push(singly.remove(key))
+  }
+
+  (together.remove_all(keys), one_by_one)
+}
+
 // No wish lapses in silence. If a lookup finds its owner, then it's listed as dormant or dropped,
 // or else a lookup finds its target too and the order respects it.
 pub proof fn no_wish_lapses_in_silence(registry: Registry<Int>, made: EntryWish) {

@@ -181,6 +181,17 @@ pub fn Registry.remove(edit self, key: Str) -> ignorable Value? {
 // Takes out each of these keys' entries, as `remove` would in turn. Returns an answer for each key:
 // its value, or none if it isn't registered or came earlier in the list.
 pub fn Registry.remove_all(edit self, keys: [Text]) -> ignorable List<Value?> {
+  claim result.size == keys.size
+  claim every at, key in keys {
+    identical(result[at], if keys[..at].has(key) { none } else { (old @values).get(key) })
+  }
+
+  claim if keys.all(key => not is_registered(old @requests, key)) { identical(self, old self) }
+  claim @requests == (old @requests).filter(request => not keys.has(request.key))
+  claim every other: Text {
+    keys.has(other) or identical(@values.get(other), (old @values).get(other))
+  }
+
   keys.map(key => @remove(key))
 }
 

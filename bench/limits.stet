@@ -109,10 +109,37 @@ fn check_unloading(edit report: Report) {
   report.check("the dormant wishes", loaded.dormant_wishes() == fresh.dormant_wishes())
 }
 
+// However long a list is, and whether its keys are present, replaced, waiting, absent or repeated,
+// it should cost about one removal. The limit leaves room for a busy machine.
+fn check_drawn_unloading(edit report: Report) {
+  var rng = random.new(2)
+  keys = step_keys(10_000)
+  for count in [300, 3_000, 30_000] {
+    var entries = pipeline(keys, 0), steps = Registry<Int>.new()
+    for at in 1..keys.size {
+      match rng.below(8) {
+        0 => entries[at].place = :instead_of(keys[at - 1])
+        1 => entries[at].place = :right_after(keys[at - 1])
+        2 => entries[at].place = :right_after("absent")
+        else => {}
+      }
+    }
+
+    steps.insert_all(entries)
+    start = Clock.monotonic()
+    steps.remove(keys[0])
+    limit = (Clock.monotonic() - start) * 3 + 250ms
+
+    leaving = List.filled_by(count, _ => "step{rng.below(2 * keys.size)}")
+    report.time("{count} drawn keys removed together", limit, () => { steps.remove_all(leaving) })
+  }
+}
+
 fn main() -> u8 {
   var report = Report {}
   check_one_plug_in(edit report)
   check_drawn_plug_ins(edit report)
   check_unloading(edit report)
+  check_drawn_unloading(edit report)
   if report.miss_count == 0 { 0 } else { 1 }
 }

@@ -152,6 +152,20 @@ test "removals agree with the model, as keys leave and return and until none is 
   }
 }
 
+test "keys that are removed together agree with the model, which removes them one by one" {
+  set_time_limit(120s)
+  var draws = Draws(each(0..1_000), key_count)
+  var menu = Registry<Text>.new(), model = Model { entries: [] }
+  mix = each(Mix.all)
+  for _ in 0..2 {
+    for arrival in draws.of_mix(mix) { insert_in_both(edit menu, edit model, arrival) }
+
+    keys = List.filled_by(draws.rng.below(key_count + 2), _ => draws.key())
+    expect menu.remove_all(keys) == keys.map(key => model.remove(key))
+    expect_agreement(menu, model, draws.keys)
+  }
+}
+
 test "each batch agrees with the model, or shows a real conflict and adds nothing" {
   set_time_limit(120s)
   var draws = Draws(each(0..3_000), key_count)
