@@ -1,9 +1,7 @@
 # Notes
 
 ## Open questions about the spec
-- Is it all right that a removal may do more than close the gap? If "a" must come after "m", and "m"
-  after "z", then the order is z, m, a, and without "m" it's a, z. The ticket's "the entries behind
-  it move up" would give z, a, but that breaks rule 3, so the rule is kept.
+None.
 
 ## Rules that must always hold
 1. Every firm wish between present entries holds, and an earlier phase always comes first. An
@@ -23,6 +21,8 @@
    one that's waiting or replaced, and hands back its value. Every other entry stays registered,
    with its value, and still asks for what it did.
 10. Removing a key that isn't registered changes nothing, and hands back nothing.
+11. Removing keys together hands back the same values, and leaves the same registry, as removing
+    them one by one.
 
 ## Other rules that a user would notice
 - A replacement keeps the phase and the wishes of the entry that it replaces, or its anchor and side.
@@ -38,8 +38,18 @@
 - A wish between an entry and its own replacement has no effect, even a firm one, and isn't
   listed as dropped or dormant.
 - A refusal doesn't hand the entries back, so a value that can't be copied is lost with its batch.
-- Where soft wishes conflict, 1,000 entries one at a time and 10,000 in a batch are enough. A batch
-  of 20,000, each attached to the one before and with a firm wish, takes a few seconds at most.
+- Where soft wishes conflict, 1,000 entries one at a time and 10,000 in a batch are enough. If one
+  plug-in puts a pipeline of that size on a loop of wishes, the batch takes two seconds at most and
+  the single insertions five, whatever its key. Not every tangle of wishes has to be fast.
+- A batch of 20,000, each attached to the one before and with a firm wish, takes a few seconds at
+  most.
+- Removing 1,000 of 10,000 entries in one call takes two seconds at most, even if each entry has
+  three soft wishes about random others.
+- A removal may do more than close the gap. If "a" must come after "m", and "m" after "z", then the
+  order is z, m, a, and without "m" it's a, z.
+- A removal doesn't say which entries went back to waiting. Only the waiting lists show those.
+- An edit through a replaced key goes to the replacement, and leaves with it. No call reaches the
+  value of a replaced or waiting entry, short of removing it.
 - Ties go to the lowest key whose group is free to go next, among the unattached entries of a phase
   and among those on one side of one anchor. The keys of the rest of its group don't count.
 - Of entries that conflict, the one that arrives last is refused, even if it has no wishes and only

@@ -33,6 +33,7 @@ demo/main.stet is a longer program, which also handles a refusal.
 | `insert(entry)` | Adds an entry, or fails with a `Refusal` and changes nothing. |
 | `insert_all(entries)` | Adds all of the entries, or none. |
 | `remove(key)` | Takes out the entry that was registered under that key and returns its value, or none if there's no such entry. It's never refused. |
+| `remove_all(keys)` | Does the same for each key in turn, for about the cost of one removal. It returns an answer for each key, in the order given, which is none if the key isn't registered or came earlier in the list. |
 | `get(key)` | Returns the value, which you can edit in place. A replaced key finds its replacement's. |
 | `resolve(key)` | Returns the key of the entry that `get` finds. |
 | `position(key)` | Returns where that entry is in the order. |
@@ -71,7 +72,7 @@ fn main() {
 ```
 
 ## Unloading a plug-in
-`remove` takes the entry that was registered under that very key, even if it's waiting or has been replaced. So a plug-in that removes the keys that it registered never takes another's entry. Don't unload one whose batch was refused, since its keys may be someone else's.
+`remove` and `remove_all` take the entry that was registered under that very key, even if it's waiting or has been replaced. So a plug-in that removes the keys that it registered never takes another's entry. Don't unload one whose batch was refused, since its keys may be someone else's.
 
 ```stet
 import local/registry { Entry, Registry }
@@ -90,7 +91,7 @@ fn main() {
   menu.insert(Entry { key: "mail", value: "Share by mail", place: :right_after("share") })
 
   // Unloaded: open, save
-  for entry in cloud { menu.remove(entry.key) }
+  menu.remove_all(cloud.map(entry => entry.key))
   Console.print(menu.order().join(", "))
 
   // "mail" is attached right after "share"
@@ -169,6 +170,7 @@ The claims are in registry.stet and laws.stet, and src/rules.stet and src/confli
 **Removals**
 - A removal takes out just the entry that was named, and returns its value. Every other entry keeps its value, and the place and the wishes that it asked for.
 - Removing a key that isn't registered returns none and changes nothing.
+- Removing keys together hands back the same values, and leaves the same registry, as removing them one by one. A list with no registered key changes nothing.
 - The entries that are left never conflict, and all of the rules above hold for them.
 - The removed key has no position and isn't in the order, and no dropped wish is its own or aimed at it.
 - A removed entry is always accepted again if it asks for the same place and wishes, and nothing else has changed meanwhile. That restores the order and the dropped wishes.
@@ -197,4 +199,4 @@ A bug in one of these would be a panic, and not a wrong order or a wrong refusal
 - `Wish.before`, `Wish.after` and `if_possible` build the wishes that they name, the default phase is 0, and refusals and wishes print as the right sentences.
 - An edit through `get` reaches that value and no other.
 
-Single insertions, batches and removals, with and without attachments, are also compared with a model that tries every possible order, on awkward keys and phases. It shares no logic with the code or the claims.
+Insertions and removals, singly and in batches, with and without attachments, are also compared with a model that tries every possible order, on awkward keys and phases. It shares no logic with the code or the claims.

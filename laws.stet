@@ -76,10 +76,22 @@ fn remove_both_ways(
       value == if keys[..done].has(keys[done]) { none } else { together.values.get(keys[done]) }
     }
 
+    proof one_more_key_leaves(together.requests, keys, at)
     one_by_one.push(singly.remove(key))
   }
 
   (together.remove_all(keys), one_by_one)
+}
+
+proof fn one_more_key_leaves(all: [Request], keys: [Text], at: Size) {
+  spec left = all.filter(request => not keys[..at].has(request.key))
+
+  require at < keys.size
+
+  claim left.filter(request => request.key != keys[at])
+    == all.filter(request => not keys[..at + 1].has(request.key))
+
+  if all.size > 0 { one_more_key_leaves(all[..all.size - 1], keys, at) }
 }
 
 // No wish lapses in silence. If a lookup finds its owner, then it's listed as dormant or dropped,

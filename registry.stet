@@ -156,6 +156,7 @@ fn has_lower_key(a: Request, b: Request) -> Bool { a.key < b.key }
 // Takes out the entry that was registered under this very key, even if it's waiting or has been
 // replaced, and returns its value. Entries that replace it or are attached to it go back to
 // waiting. The order is settled again, so entries that its wishes held in place may move.
+// Use `remove_all` for many keys.
 pub fn Registry.remove(edit self, key: Str) -> ignorable Value? {
   claim identical(result, (old @values).get(key))
   claim if not is_registered(old @requests, key) { identical(self, old self) }
@@ -178,8 +179,9 @@ pub fn Registry.remove(edit self, key: Str) -> ignorable Value? {
   value
 }
 
-// Takes out each of these keys' entries, as `remove` would in turn. Returns an answer for each key:
-// its value, or none if it isn't registered or came earlier in the list.
+// Takes out each of these keys' entries, as `remove` would in turn, but settles the order just
+// once. Returns an answer for each key: its value, or none if it isn't registered or came earlier
+// in the list.
 pub fn Registry.remove_all(edit self, keys: [Text]) -> ignorable List<Value?> {
   claim result.size == keys.size
   claim every at, key in keys {
@@ -192,7 +194,27 @@ pub fn Registry.remove_all(edit self, keys: [Text]) -> ignorable List<Value?> {
     keys.has(other) or identical(@values.get(other), (old @values).get(other))
   }
 
-  keys.map(key => @remove(key))
+  var removed = List<Value?>()
+  for at, key in keys {
+    invariant every other: Text {
+      identical(
+        @values.get(other),
+        if keys[..at].has(other) { none } else { (old @values).get(other) },
+      )
+    }
+
+    removed.push(@values.swap_remove(key))
+  }
+
+  if removed.all(value => value is none) { return removed }
+
+  @requests.retain(request => @values.has(request.key))
+  prove every refusal: Refusal { not conflicts.is_real(@requests, refusal) } by {
+    orderable_entries_have_no_conflict(old @requests, @layout, @requests, refusal)
+  }
+
+  @layout = settle_compatible(@requests)
+  removed
 }
 
 fn settle_compatible(compatible: [Request]) -> Layout {
