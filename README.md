@@ -137,9 +137,29 @@ firm wishes form a loop: save -> share ("share" must come after "save"), share -
 A refusal doesn't hand the entries back, so a value that can't be copied, such as a connection, is dropped with it.
 
 ## Speed
-Lookups take constant time, and iteration does no sorting. Each insertion settles the whole order again, so give thousands of entries to `insert_all`. In bench/main.stet, 1,000 entries take about 60 ms one at a time and 5,000 under 2 s, while a batch of 100,000 takes 60 ms. Attachments about double that, however deeply they're nested: a batch of 100,000, each attached to the one before and with a firm wish to come after the first, takes about 0.1 s. A removal also settles the whole order, and costs about as much as a single insertion.
+Lookups take constant time, and iteration does no sorting. Each insertion or removal settles the whole order again, so give thousands of entries to `insert_all`, and many keys to `remove_all`. `dormant_wishes` goes through all of the wishes each time that it's called.
 
-Conflicts among soft wishes cost more. Every soft wish that's on a loop of wishes takes a search, even if it's kept, and one bad wish can put them all on a loop. Then a batch of 10,000 entries takes about 0.3 s, and one of 100,000 takes 15 to 40 s. One at a time, 1,000 such entries take under a second, but 5,000 can take 100 s.
+These times are from bench/main.stet and bench/limits.stet, on one machine, where runs differ by a third or more. Each is for its shape alone, and isn't a bound. In a *chain*, each entry has a firm wish about its neighbor. In a *pipeline*, each step must come after the one before, and would like to come after each of the 20 before it. In a *tangle*, each entry would like to come after three random ones.
+
+| Shape | As a batch | One at a time |
+|-|-|-|
+| A chain | 100,000 in 0.06 s | 1,000 in 0.06 s, and 5,000 in 1.7 s |
+| Each entry attached to the one before, with a firm wish to come after the first | 100,000 in 0.08 s | 1,000 in 0.2 s |
+| A pipeline | 10,000 in 0.04 s, and 100,000 in 0.7 s | 1,000 in 0.5 s |
+| A pipeline, and a plug-in that would like to come before its first step and after its last (or, one at a time, its middle one) | 10,000 in 0.06 s, and 100,000 in 1.1 s | 1,000 in 1 s |
+| A tangle | 10,000 in 0.1 s | 1,000 in 0.4 s |
+| Removing all of a chain | | 1,000 in 0.05 s, and 5,000 in 1.2 s |
+| Removing 1,000 of a tangle of 10,000 | 0.08 s | about 90 s |
+
+**What's still slow** is dropping thousands of soft wishes among entries that are all on loops of wishes together. Each dropped wish takes a search, and may make the kept ones after it take searches too, up to a few dozen passes over all of the wishes. One at a time, every insertion pays for all of that again.
+
+| Shape | Dropped | Time |
+|-|-|-|
+| A tangle of 100,000, as a batch | 55,000 | 15 to 20 s |
+| A tangle of 5,000, one at a time | 2,700 | 29 s |
+| A tangle of 10,000 with 20 wishes each, as a batch | 86,000 | 0.9 s |
+| A pipeline of 10,000 whose steps would all like to come before the first, as a batch | 10,000 | 1.2 s |
+| The pipeline of 10,000 and its plug-in as a batch, but with shuffled keys, and each firm wish changed to a soft one that can't hold | 10,000 | 5 s |
 
 ## What's proved
 The claims are in registry.stet and laws.stet, and src/rules.stet and src/conflicts.stet define their terms. In these rules, an entry's wishes include those that it inherits. A dormant wish, or one between an entry and its own replacement, asks for nothing, so it never counts as broken.
@@ -185,7 +205,7 @@ The claims are in registry.stet and laws.stet, and src/rules.stet and src/confli
 
 ## What's checked at run time
 A bug in one of these would be a panic, and not a wrong order or a wrong refusal:
-- The wishes that were kept form no loop. That rests on the `graph` package's search for loops, and on src/reachability.stet missing no path.
+- The wishes that were kept form no loop. That rests on the `graph` package's search for loops, and on src/reachability.stet missing no loop, whether it searches for one or rules one out by its levels.
 - The links of a firm loop join up, with any phases going from lower to higher. The steps of a circle with attachments join up too. `graph` finds both.
 - Once the detours are taken out of a loop with attachments, its wishes still conflict.
 - An entry that's found to be present has an anchor that is.
@@ -198,5 +218,6 @@ A bug in one of these would be a panic, and not a wrong order or a wrong refusal
 - The rivals that are shown are the two with the lowest keys.
 - `Wish.before`, `Wish.after` and `if_possible` build the wishes that they name, the default phase is 0, and refusals and wishes print as the right sentences.
 - An edit through `get` reaches that value and no other.
+- Speed. test/limits.sh holds a pipeline and its plug-in to two seconds as a batch of 10,000 and to five as 1,000 single insertions, and removing 1,000 of a tangle of 10,000 to two. It also times drawn pipelines, plug-ins and lists of keys.
 
 Insertions and removals, singly and in batches, with and without attachments, are also compared with a model that tries every possible order, on awkward keys and phases. It shares no logic with the code or the claims.
