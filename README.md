@@ -139,7 +139,7 @@ A refusal doesn't hand the entries back, so a value that can't be copied, such a
 ## Speed
 Lookups take constant time, and iteration does no sorting. Each insertion or removal settles the whole order again, so give thousands of entries to `insert_all`, and many keys to `remove_all`. `dormant_wishes` goes through all of the wishes each time that it's called.
 
-These times are from bench/main.stet and bench/limits.stet, on one machine, where runs differ by a third or more. Each is for its shape alone, and isn't a bound. In a *chain*, each entry has a firm wish about its neighbor. In a *pipeline*, each step must come after the one before, and would like to come after each of the 20 before it. In a *tangle*, each entry would like to come after three random ones.
+These times are from one machine, where runs differ by a third or more, and bench/main.stet and bench/limits.stet repeat all but the 90 s one. Each is for its shape alone, and isn't a bound. In a *chain*, each entry has a firm wish about its neighbor. In a *pipeline*, each step must come after the one before, and would like to come after each of the 20 before it. In a *tangle*, each entry would like to come after three random ones.
 
 | Shape | As a batch | One at a time |
 |-|-|-|
