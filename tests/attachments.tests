@@ -1,7 +1,8 @@
 import random
 import registry { Attachment, Entry, Wish }
 import ./helpers {
-  dropped_of, entry, order_of, registry_of, replacement, right_after, right_before,
+  dropped_in, entry, order_of, registry_of, replacement, right_after, right_before,
+  waiting_attachments_in,
 }
 
 test "attached entries stay beside their anchors, in any order of arrival" {
@@ -63,7 +64,7 @@ test "an entry waits while its anchor does, and wishes aimed at it lie dormant" 
   ])
 
   expect menu.order() == ["a"]
-  expect menu.waiting_attachments().map(each => "{each}")
+  expect waiting_attachments_in(menu)
     == [`"x" is attached right after "r"`, `"y" is attached right before "x"`]
 }
 
@@ -84,7 +85,7 @@ test "a soft wish that would break up a group is dropped" {
   share = entry("share", [Wish.after("save").if_possible(), Wish.before("save_as").if_possible()])
   entries = [entry("save"), right_after("save_as", "save"), share]
   expect order_of(entries) == "save save_as share"
-  expect dropped_of(entries) == [`"share" would like to come before "save_as"`]
+  expect dropped_in(registry_of(entries)) == [`"share" would like to come before "save_as"`]
 }
 
 test "an entry of the same group can come between another and its anchor" {
@@ -99,11 +100,11 @@ test "an attached entry has its anchor's phase" {
     right_after("x", "a", [Wish.after("b").if_possible()]),
   ]
   expect order_of(entries) == "a x b"
-  expect dropped_of(entries) == [`"x" would like to come after "b"`]
+  expect dropped_in(registry_of(entries)) == [`"x" would like to come after "b"`]
 }
 
 test "a soft wish can't put an entry on the wrong side of its anchor" {
   entries = [entry("a"), right_after("x", "a", [Wish.before("a").if_possible()])]
   expect order_of(entries) == "a x"
-  expect dropped_of(entries) == [`"x" would like to come before "a"`]
+  expect dropped_in(registry_of(entries)) == [`"x" would like to come before "a"`]
 }

@@ -1,5 +1,5 @@
 import registry { Wish }
-import ./helpers { dormant_in, entry, registry_of, replacement, right_after }
+import ./helpers { dormant_in, dropped_in, entry, registry_of, replacement, right_after }
 
 test "a firm wish about a removed replacement is listed until that key returns" {
   zpass = replacement("zpass", "zauth")
@@ -38,7 +38,7 @@ test "dormant wishes are listed as written, by owner, even if repeated or if the
   ])
 
   expect steps.order() == ["c", "b", "d"]
-  expect steps.dropped_wishes().map(made => "{made}") == [`"d" would like to come before "b"`]
+  expect dropped_in(steps) == [`"d" would like to come before "b"`]
   expect dormant_in(steps) == [
     `"a" must come after "z"`,
     `"b" would like to come after "y"`,

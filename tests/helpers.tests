@@ -31,10 +31,15 @@ pub fn refusal_of(entries: [Entry<Text>]) -> Text {
   "accepted"
 }
 
-pub fn dropped_of(entries: [Entry<Text>]) -> List<Text> {
-  registry_of(entries).dropped_wishes().map(wish => "{wish}")
+// These three give one of a registry's lists as sentences.
+pub fn dropped_in(menu: Registry<Text>) -> List<Text> {
+  menu.dropped_wishes().map(wish => "{wish}")
 }
 
 pub fn dormant_in(menu: Registry<Text>) -> List<Text> {
   menu.dormant_wishes().map(wish => "{wish}")
+}
+
+pub fn waiting_attachments_in(menu: Registry<Text>) -> List<Text> {
+  menu.waiting_attachments().map(attachment => "{attachment}")
 }

@@ -1,12 +1,7 @@
 import registry { Entry, Registry, Wish }
-import ./helpers { dormant_in, entry, registry_of, replacement, right_after, right_before }
-
-fn waiting_attached(menu: Registry<Text>) -> List<Text> {
-  menu.waiting_attachments().map(attachment => attachment.key)
-}
-
-fn owners_of_dropped(menu: Registry<Text>) -> List<Text> {
-  menu.dropped_wishes().map(made => made.owner)
+import ./helpers {
+  dormant_in, dropped_in, entry, registry_of, replacement, right_after, right_before,
+  waiting_attachments_in,
 }
 
 test "a removal hands back the value and closes the gap, and a second one changes nothing" {
@@ -36,7 +31,8 @@ test "a replaced entry can be removed, and those that name it wait until its key
   menu.insert_all([replacement("sync", "save"), right_after("save_as", "save")])
   expect menu.remove("save") == "SAVE"
   expect menu.order() == ["tools"]
-  expect menu.waiting_replacements() == ["sync"] and waiting_attached(menu) == ["save_as"]
+  expect menu.waiting_replacements() == ["sync"]
+  expect waiting_attachments_in(menu) == [`"save_as" is attached right after "save"`]
 
   menu.insert(entry("save", phase: 1))
   expect menu.order() == ["tools", "sync", "save_as"]
@@ -50,7 +46,8 @@ test "removing the middle of a line of replacements leaves what rests on it wait
 
   expect menu.remove("b") == "B"
   expect menu.order() == ["a", "y", "z"]
-  expect menu.waiting_replacements() == ["c"] and waiting_attached(menu) == ["x"]
+  expect menu.waiting_replacements() == ["c"]
+  expect waiting_attachments_in(menu) == [`"x" is attached right after "b"`]
 }
 
 test "a waiting entry can be removed, which frees its key" {
@@ -77,10 +74,11 @@ test "removing an entry that contradicts itself lets in the one that it kept out
 test "a removed entry's soft wishes, and those aimed at it, leave the dropped list" {
   wishes = [Wish.before("a").if_possible()]
   var menu = registry_of([entry("a"), entry("b", wishes, phase: 1), entry("c", wishes, phase: 1)])
-  expect owners_of_dropped(menu) == ["b", "c"]
+  expect dropped_in(menu)
+    == [`"b" would like to come before "a"`, `"c" would like to come before "a"`]
 
   menu.remove("b")
-  expect menu.order() == ["a", "c"] and owners_of_dropped(menu) == ["c"]
+  expect menu.order() == ["a", "c"] and dropped_in(menu) == [`"c" would like to come before "a"`]
 
   menu.remove("a")
   expect menu.order() == ["c"] and menu.dropped_wishes().is_empty()
@@ -101,10 +99,11 @@ test "a removal can grant a dropped wish, at the cost of one with a lower priori
     entry("m", [Wish.after("b"), Wish.before("a")]),
   ])
 
-  expect menu.order() == ["b", "m", "a"] and owners_of_dropped(menu) == ["a"]
+  expect menu.order() == ["b", "m", "a"]
+  expect dropped_in(menu) == [`"a" would like to come before "b"`]
 
   menu.remove("m")
-  expect menu.order() == ["a", "b"] and owners_of_dropped(menu) == ["b"]
+  expect menu.order() == ["a", "b"] and dropped_in(menu) == [`"b" would like to come before "a"`]
 }
 
 test "an entry that goes back to waiting keeps its edited value and its wishes" {
@@ -120,7 +119,8 @@ test "an entry that goes back to waiting keeps its edited value and its wishes" 
 test "a key that others only name isn't registered, so removing it leaves them waiting" {
   var menu = registry_of([replacement("sync", "save"), right_after("save_as", "save")])
   expect menu.remove("save") is none
-  expect menu.waiting_replacements() == ["sync"] and waiting_attached(menu) == ["save_as"]
+  expect menu.waiting_replacements() == ["sync"]
+  expect waiting_attachments_in(menu) == [`"save_as" is attached right after "save"`]
 }
 
 test "the key to remove may come from the registry itself" {
@@ -142,7 +142,7 @@ test "keys that are removed together each get an answer, and an empty list chang
   if each(false, true) { expect menu.remove_all([]).is_empty() }
 
   expect menu.order() == ["open", "save"] and menu.get("save") == "Save"
-  expect waiting_attached(menu) == ["mail"]
+  expect waiting_attachments_in(menu) == [`"mail" is attached right after "share"`]
 }
 
 test "an entry and its replacement can be removed together, in either order" {
@@ -153,7 +153,8 @@ test "an entry and its replacement can be removed together, in either order" {
     replacement("d", "b"),
   ])
 
-  expect menu.order() == ["c", "d", "a"] and owners_of_dropped(menu) == ["c"]
+  expect menu.order() == ["c", "d", "a"]
+  expect dropped_in(menu) == [`"c" would like to come after "a"`]
 
   keys: List<Text> = each(["b", "d"], ["d", "b"])
   expect menu.remove_all(keys) == keys.map(key => some(key.upper_ascii()))

@@ -1,5 +1,5 @@
 import registry { Wish }
-import ./helpers { dropped_of, entry, order_of, refusal_of, registry_of, replacement }
+import ./helpers { dropped_in, entry, order_of, refusal_of, registry_of, replacement }
 
 test "a replacement takes the place of its target, and answers to both keys" {
   menu = registry_of([entry("a"), entry("b"), entry("c"), replacement("z", "b")])
@@ -42,7 +42,7 @@ test "a replacement is refused if it contradicts a wish that it inherits" {
 test "a wish between an entry and its own replacement has no effect" {
   wish = each(Wish.after("a"), Wish.after("a").if_possible())
   entries = [entry("a", [Wish.after("z")]), replacement("z", "a", [wish])]
-  expect order_of(entries) == "z" and dropped_of(entries).is_empty()
+  expect order_of(entries) == "z" and dropped_in(registry_of(entries)).is_empty()
 }
 
 test "two entries can't replace the same key, even an absent one" {

@@ -1,19 +1,19 @@
 import registry { Wish }
-import ./helpers { dropped_of, entry, order_of, registry_of }
+import ./helpers { dropped_in, entry, order_of, registry_of }
 
 test "a soft wish holds when nothing opposes it" {
   entries = [entry("a", [Wish.after("b").if_possible()]), entry("b")]
-  expect order_of(entries) == "b a" and dropped_of(entries).is_empty()
+  expect order_of(entries) == "b a" and dropped_in(registry_of(entries)).is_empty()
 }
 
 test "a soft wish about an absent key isn't dropped" {
-  expect dropped_of([entry("a", [Wish.after("b").if_possible()])]).is_empty()
+  expect dropped_in(registry_of([entry("a", [Wish.after("b").if_possible()])])).is_empty()
 }
 
 test "a soft wish gives way to the phases" {
   entries = [entry("a", [Wish.after("b").if_possible()]), entry("b", phase: 1)]
   expect order_of(entries) == "a b"
-  expect dropped_of(entries) == [`"a" would like to come after "b"`]
+  expect dropped_in(registry_of(entries)) == [`"a" would like to come after "b"`]
 }
 
 test "a soft wish that the phases rule out doesn't displace another" {
@@ -24,14 +24,14 @@ test "a soft wish that the phases rule out doesn't displace another" {
   ]
 
   expect order_of(entries) == "c b a"
-  expect dropped_of(entries) == [`"a" would like to come before "c"`]
+  expect dropped_in(registry_of(entries)) == [`"a" would like to come before "c"`]
 }
 
 test "a soft wish gives way to firm ones that arrive later" {
   var menu = registry_of([entry("a", [Wish.before("c").if_possible()]), entry("c")])
   menu.insert(entry("b", [Wish.after("c"), Wish.before("a")]))
   expect menu.order() == ["c", "b", "a"]
-  expect menu.dropped_wishes().map(dropped => dropped.owner) == ["a"]
+  expect dropped_in(menu) == [`"a" would like to come before "c"`]
 }
 
 test "between soft wishes, the lower key wins, whichever came first" {
@@ -39,7 +39,7 @@ test "between soft wishes, the lower key wins, whichever came first" {
   b = entry("b", [Wish.after("a").if_possible()])
   entries = each([a, b], [b, a])
   expect order_of(entries) == "b a"
-  expect dropped_of(entries) == [`"b" would like to come after "a"`]
+  expect dropped_in(registry_of(entries)) == [`"b" would like to come after "a"`]
 }
 
 test "between one entry's soft wishes, the first wins" {
@@ -48,9 +48,9 @@ test "between one entry's soft wishes, the first wins" {
     entry("b"),
   ]
   expect order_of(entries) == "b a"
-  expect dropped_of(entries) == [`"a" would like to come before "b"`]
+  expect dropped_in(registry_of(entries)) == [`"a" would like to come before "b"`]
 }
 
 test "a soft wish to come before oneself is dropped" {
-  expect dropped_of([entry("a", [Wish.before("a").if_possible()])]).size == 1
+  expect dropped_in(registry_of([entry("a", [Wish.before("a").if_possible()])])).size == 1
 }
