@@ -28,6 +28,18 @@ test "a waiting target counts as absent, and a waiting entry's own wishes aren't
   expect dormant_in(steps) == [`"handler" must come after "zauth"`]
 }
 
+test "once a replacement stops waiting, its own wishes are listed and not those about it" {
+  var menu = registry_of([
+    replacement("sync", "save", [Wish.before("quit")]),
+    entry("help", [Wish.after("sync")]),
+  ])
+
+  expect menu.order() == ["help"] and dormant_in(menu) == [`"help" must come after "sync"`]
+
+  menu.insert(entry("save"))
+  expect menu.order() == ["sync", "help"] and dormant_in(menu) == [`"sync" must come before "quit"`]
+}
+
 test "dormant wishes are listed as written, by owner, even if repeated or if the owner is replaced" {
   after_y = Wish.after("y").if_possible()
   steps = registry_of([

@@ -26,6 +26,17 @@ test "removing a replacement hands back its edited value, and its target may be 
   expect menu.order() == ["cloud", "tools"]
 }
 
+test "an edit through a replaced key leaves with the replacement" {
+  var menu = registry_of([
+    Entry { key: "save", value: "enabled" },
+    Entry { key: "sync", value: "online", place: :instead_of("save") },
+  ])
+
+  if edit menu.get("save") is some(state) { state = "disabled" }
+  expect menu.remove("sync") == "disabled"
+  expect menu.get("save") == "enabled"
+}
+
 test "a replaced entry can be removed, and those that name it wait until its key returns" {
   var menu = registry_of([entry("save"), entry("tools")])
   menu.insert_all([replacement("sync", "save"), right_after("save_as", "save")])
@@ -69,6 +80,32 @@ test "removing an entry that contradicts itself lets in the one that it kept out
   expect menu.order().is_empty()
   menu.insert(entry("core"))
   expect menu.order() == ["core"]
+}
+
+test "a waiting entry that contradicts its attachment keeps its anchor out until it's removed" {
+  var menu = registry_of([right_after("plugin", "core", [Wish.before("core")])])
+  expect waiting_attachments_in(menu) == [`"plugin" is attached right after "core"`]
+  expect dormant_in(menu).is_empty()
+  expect menu.insert(entry("core")) fails refusal
+    and "{refusal}"
+      == `firm wishes form a loop: plugin -> core ("plugin" must come before "core"), `
+        + `core -> plugin ("plugin" is attached right after "core")`
+
+  menu.remove("plugin")
+  menu.insert(entry("core"))
+  expect menu.order() == ["core"]
+}
+
+test "a key that returns is refused if it conflicts with what arrived meanwhile" {
+  var steps = registry_of([entry("auth"), entry("handler", [Wish.after("auth")])])
+  steps.remove("auth")
+  steps.insert(entry("cache", [Wish.after("handler"), Wish.before("auth")]))
+  expect dormant_in(steps)
+    == [`"cache" must come before "auth"`, `"handler" must come after "auth"`]
+
+  expect steps.insert(entry("auth")) fails :firm_loop(links)
+    and links.map(link => link.earlier) == ["handler", "cache", "auth"]
+  expect steps.order() == ["handler", "cache"]
 }
 
 test "a removed entry's soft wishes, and those aimed at it, leave the dropped list" {
@@ -161,4 +198,14 @@ test "an entry and its replacement can be removed together, in either order" {
   expect menu.order() == ["a", "c"] and menu.dropped_wishes().is_empty()
   expect menu.waiting_replacements().is_empty() and menu.waiting_attachments().is_empty()
   expect dormant_in(menu) == [`"a" would like to come after "b"`]
+}
+
+test "removing the keys of the order leaves just the entries that were replaced" {
+  var menu = registry_of([entry("open"), entry("save")])
+  menu.insert_all([replacement("sync", "save"), right_after("mail", "sync")])
+  expect menu.order() == ["open", "sync", "mail"]
+
+  expect menu.remove_all(copy menu.order()) == ["OPEN", "SYNC", "MAIL"]
+  expect menu.order() == ["save"]
+  expect menu.waiting_replacements().is_empty() and menu.waiting_attachments().is_empty()
 }

@@ -1,5 +1,5 @@
 import registry { Wish }
-import ./helpers { dropped_in, entry, order_of, refusal_of, registry_of, replacement }
+import ./helpers { dormant_in, dropped_in, entry, order_of, refusal_of, registry_of, replacement }
 
 test "a replacement takes the place of its target, and answers to both keys" {
   menu = registry_of([entry("a"), entry("b"), entry("c"), replacement("z", "b")])
@@ -43,6 +43,31 @@ test "a wish between an entry and its own replacement has no effect" {
   wish = each(Wish.after("a"), Wish.after("a").if_possible())
   entries = [entry("a", [Wish.after("z")]), replacement("z", "a", [wish])]
   expect order_of(entries) == "z" and dropped_in(registry_of(entries)).is_empty()
+}
+
+test "between a replacement's own soft wish and one that it inherits, the lower key wins" {
+  others = [entry("x"), entry("m", [Wish.after("x").if_possible()])]
+  wishes = [Wish.before("x").if_possible()]
+
+  lower = registry_of(others + [replacement("a", "m", wishes)])
+  expect lower.order() == ["a", "x"]
+  expect dropped_in(lower) == [`"m" would like to come after "x"`]
+
+  higher = registry_of(others + [replacement("z", "m", wishes)])
+  expect higher.order() == ["x", "z"]
+  expect dropped_in(higher) == [`"z" would like to come before "x"`]
+}
+
+test "a replaced entry's wishes about itself are dropped, but not its replacement's about it" {
+  before_a = Wish.before("a").if_possible()
+  menu = registry_of([
+    entry("a", [before_a, before_a]),
+    replacement("b", "a", [Wish.after("a").if_possible()]),
+  ])
+
+  expect menu.order() == ["b"] and dormant_in(menu).is_empty()
+  expect dropped_in(menu)
+    == [`"a" would like to come before "a"`, `"a" would like to come before "a"`]
 }
 
 test "two entries can't replace the same key, even an absent one" {
