@@ -1,4 +1,4 @@
-import registry { Entry, Registry, Wish }
+import registry { Attachment, Entry, Place, Registry, Wish }
 
 // An entry whose value is its key in capitals.
 pub fn entry(key: Str, wishes: [Wish] = [], phase: Int = 0) -> Entry<Text> {
@@ -15,6 +15,13 @@ pub fn right_before(key: Str, anchor: Str, wishes: [Wish] = []) -> Entry<Text> {
 
 pub fn right_after(key: Str, anchor: Str, wishes: [Wish] = []) -> Entry<Text> {
   Entry { ..entry(key, wishes), place: :right_after(anchor) }
+}
+
+pub fn place_of(attachment: Attachment) -> Place {
+  match attachment.side {
+    :before => :right_before(attachment.anchor)
+    :after => :right_after(attachment.anchor)
+  }
 }
 
 // Inserts the entries one at a time.
