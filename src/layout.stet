@@ -9,6 +9,7 @@ import ./forest as forests {
 import ./lines { Line }
 import ./precedence { Edge, are_kept_by, wins_first_dispute }
 import ./ranking { Ranking }
+import ./reachability
 import ./refusals { Link, Reason, Refusal }
 import ./requests { EntryWish, Request, Strength, Wish, are_sorted_by_key, made_by, wishes_of }
 import ./rules
@@ -182,7 +183,7 @@ fn edges_to_keep(forest: Forest, firm: [Edge], soft: [Edge]) -> List<Edge> {
     disputes_are_among_siblings(forest, soft, ours, rival)
   }
 
-  precedence.with_compatible(forest.nodes.size, firm_within, soft_within)
+  reachability.with_compatible(forest.nodes.size, firm_within, soft_within)
 }
 
 // Returns the slots in their final order, and each one's position there. The edges have no loop.

@@ -4,7 +4,6 @@ part proofs/precedence
 
 import graph
 import ./ranking { Ranking }
-import ./reachability { Reachability }
 
 pub data Edge { earlier: Size, later: Size }
 
@@ -107,11 +106,11 @@ pub fn find_loop(node_count: Size, edges: [Edge]) -> List<Int>? {
   claim if result is some(indexes) { is_loop(edges, indexes) }
 
   network = network_of(node_count, edges)
-  groups = network.graph.strongly_connected_components().labels
-  first = try edges.find_where(edge => groups[edge.earlier] == groups[edge.later])
+  components = Components(network)
+  first = try edges.find_where(edge => components.have_loop_through(edge))
   costs = List.filled(edges.size, u32(1))
   way_back = network.shortest_path(edges[first].later, edges[first].earlier, costs)
-    else panic("the nodes of a group all reach each other")
+    else panic("the nodes of a component all reach each other")
   indexes = tightest_loop(edges, way_back)
 
   // The graph package doesn't claim that its paths join up, so this checks that one does.
@@ -160,57 +159,19 @@ fn joins_up(edges: [Edge], indexes: [Int]) -> Bool {
   true
 }
 
-// A plan takes a pass over the whole graph, and may only spare the searches up to the next edge
-// that's left out. So searches first get to waste this many steps for each node and edge. With much
-// less, plans slow down a tangle in which many edges are left out.
-const patience = 24
+// The strongly connected components of some edges: the sets of nodes that all lead to each other.
+pub type Components { labels: List<u32> }
 
-// Returns the firm edges, followed by each soft edge in turn that makes no loop with those that
-// were kept before it.
-pub fn with_compatible(node_count: Size, firm: [Edge], soft: [Edge]) -> List<Edge> {
-  claim firm.is_prefix_of(result)
-  claim every edge in result { firm.has(edge) or soft.has(edge) }
-  claim every ours: Ranking {
-    every rival: Ranking {
-      if are_kept_by(result, ours) and are_kept_by(firm, rival) {
-        wins_first_dispute(soft, ours, rival)
-      }
-    }
-  }
-
-  // A loop never leaves its strongly connected group, so only the edges within one need a search.
-  groups = network_of(node_count, firm + soft).graph.strongly_connected_components().labels
-  firm_in_groups = firm.filter(edge => groups[edge.earlier] == groups[edge.later])
-  var contested = Reachability(node_count, firm_in_groups)
-  allowed_waste = patience * (node_count + firm.size + soft.size)
-
-  var kept = copy firm
-  for at, edge in soft {
-    invariant every rival: Ranking {
-      if are_kept_by(kept, rival) { contested.agrees_with(rival) }
-    }
-
-    invariant every ours: Ranking {
-      every rival: Ranking {
-        if are_kept_by(kept, ours) and are_kept_by(firm, rival) {
-          wins_first_dispute(soft[..at], ours, rival)
-            and (disputed(soft[..at], ours, rival).size > 0 or are_kept_by(kept, rival))
-        }
-      }
-    }
-
-    if groups[edge.earlier] == groups[edge.later] {
-      if contested.wasted_steps > allowed_waste { contested.plan_for(soft[at..]) }
-      if not contested.try_add(edge) { continue }
-    }
-
-    kept.push(edge)
-  }
-
-  kept
+pub fn Components.new(network: graph.Network) -> Components {
+  Components { labels: network.graph.strongly_connected_components().labels }
 }
 
-fn network_of(node_count: Size, edges: [Edge]) -> graph.Network {
+// One of those edges is on a loop exactly if its ends are in one component.
+pub fn Components.have_loop_through(self, edge: Edge) -> Bool {
+  @labels[edge.earlier] == @labels[edge.later]
+}
+
+pub fn network_of(node_count: Size, edges: [Edge]) -> graph.Network {
   pairs = edges.map(edge => (Int(edge.earlier), Int(edge.later)))
   graph.Network.from_edges(node_count, pairs)
     else panic("at most 2^30 nodes and edges, all in range")

@@ -1,27 +1,78 @@
-// A directed graph that grows an edge at a time, and turns away each one that would close a loop.
+// Chooses which soft edges to keep: each in turn, unless it would close a loop.
 part proofs/reachability
 
-import ./precedence { Edge, are_kept_by }
+import ./precedence { Components, Edge, are_kept_by, disputed, network_of, wins_first_dispute }
 import ./ranking { Ranking }
 
+// A plan takes a pass over the whole graph, and may only spare the searches up to the next edge
+// that's left out. So searches first get to waste this many steps for each node and edge. With much
+// less, plans slow down a tangle in which many edges are left out.
+const patience = 24
+
+// Returns the firm edges, followed by each soft edge in turn that makes no loop with those that
+// were kept before it.
+pub fn with_compatible(node_count: Size, firm: [Edge], soft: [Edge]) -> List<Edge> {
+  claim firm.is_prefix_of(result)
+  claim every edge in result { firm.has(edge) or soft.has(edge) }
+  claim every ours: Ranking {
+    every rival: Ranking {
+      if are_kept_by(result, ours) and are_kept_by(firm, rival) {
+        wins_first_dispute(soft, ours, rival)
+      }
+    }
+  }
+
+  // Only an edge that would be on a loop if all of them were kept needs a search.
+  components = Components(network_of(node_count, firm + soft))
+  var contested = Reachability(node_count, firm.filter(edge => components.have_loop_through(edge)))
+  allowed_waste = patience * (node_count + firm.size + soft.size)
+
+  var kept = copy firm
+  for at, edge in soft {
+    invariant every rival: Ranking {
+      if are_kept_by(kept, rival) { contested.agrees_with(rival) }
+    }
+
+    invariant every ours: Ranking {
+      every rival: Ranking {
+        if are_kept_by(kept, ours) and are_kept_by(firm, rival) {
+          wins_first_dispute(soft[..at], ours, rival)
+            and (disputed(soft[..at], ours, rival).size > 0 or are_kept_by(kept, rival))
+        }
+      }
+    }
+
+    if components.have_loop_through(edge) {
+      if contested.wasted_steps > allowed_waste { contested.plan_for(soft[at..]) }
+      if not contested.try_add(edge) { continue }
+    }
+
+    kept.push(edge)
+  }
+
+  kept
+}
+
+// A directed graph that grows an edge at a time, and turns away each one that would close a loop.
+//
 // Each node has a level, and no edge leads to a lower one. So an edge that climbs can't close a
 // loop, and only the others take a search. It searches from both ends in turn, and stops when
 // either has nowhere left to go. So extending a long chain at either end takes constant time.
-pub type Reachability {
+type Reachability {
   forward: Search,
   backward: Search,
   levels: List<Size>,
   // The edges that were followed since the last plan, in searches that found no loop.
-  pub readonly wasted_steps: Int = 0,
+  wasted_steps: Int = 0,
 }
 
 // Whether no edge leads down to a lower rank.
-pub spec fn Reachability.agrees_with(self, ranking: Ranking) -> Bool {
+spec fn Reachability.agrees_with(self, ranking: Ranking) -> Bool {
   lead_ahead(@forward.neighbors, ranking, 1) and lead_ahead(@backward.neighbors, ranking, -1)
 }
 
 // Starts with these edges, and with all of the nodes on one level.
-pub fn Reachability.new(node_count: Size, edges: [Edge]) -> Reachability {
+fn Reachability.new(node_count: Size, edges: [Edge]) -> Reachability {
   claim every ranking: Ranking {
     if are_kept_by(edges, ranking) { result.agrees_with(ranking) }
   }
@@ -33,7 +84,7 @@ pub fn Reachability.new(node_count: Size, edges: [Edge]) -> Reachability {
 }
 
 // Adds an edge unless it would close a loop, and returns whether it did.
-pub fn Reachability.try_add(edit self, edge: Edge) -> Bool {
+fn Reachability.try_add(edit self, edge: Edge) -> Bool {
   claim every ranking: Ranking {
     if (old self).agrees_with(ranking) and edge.is_kept_by(ranking) { result }
   }
@@ -65,7 +116,7 @@ pub fn Reachability.try_add(edit self, edge: Edge) -> Bool {
 
 // Sets the levels so that each of the coming edges climbs, up to the first that closes a loop. It
 // takes one pass over all of the edges, and there must be no loop among those that were added.
-pub fn Reachability.plan_for(edit self, coming: [Edge]) {
+fn Reachability.plan_for(edit self, coming: [Edge]) {
   claim @forward.neighbors == old @forward.neighbors, @backward.neighbors == old @backward.neighbors
 
   var followers = copy @forward.neighbors
