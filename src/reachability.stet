@@ -1,4 +1,8 @@
 // Chooses which soft edges to keep: each in turn, unless it would close a loop.
+//
+// Searching for a loop is slow, so each node has a level, and an edge that climbs to a higher one
+// needs no search. When searches have wasted enough steps on edges that closed no loop, a plan sets
+// all of the levels anew to suit the edges that are coming.
 part proofs/reachability
 
 import ./precedence { Components, Edge, are_kept_by, disputed, network_of, wins_first_dispute }
@@ -30,7 +34,7 @@ pub fn with_compatible(node_count: Size, firm: [Edge], soft: [Edge]) -> List<Edg
   var kept = copy firm
   for at, edge in soft {
     invariant every rival: Ranking {
-      if are_kept_by(kept, rival) { contested.agrees_with(rival) }
+      if are_kept_by(kept, rival) { contested.added.agrees_with(rival) }
     }
 
     invariant every ours: Ranking {
@@ -53,101 +57,106 @@ pub fn with_compatible(node_count: Size, firm: [Edge], soft: [Edge]) -> List<Edg
   kept
 }
 
-// A directed graph that grows an edge at a time, and turns away each one that would close a loop.
-//
-// Each node has a level, and no edge leads to a lower one. So an edge that climbs can't close a
-// loop, and only the others take a search. It searches from both ends in turn, and stops when
-// either has nowhere left to go. So extending a long chain at either end takes constant time.
+// The kept edges that a loop could pass through. Each node has a level, and no edge leads to a
+// lower one.
 type Reachability {
-  forward: Search,
-  backward: Search,
+  added: Graph,
   levels: List<Size>,
-  // The edges that were followed since the last plan, in searches that found no loop.
+  // How many edges were followed since the last plan, in searches that found no loop.
   wasted_steps: Int = 0,
-}
-
-// Whether no edge leads down to a lower rank.
-spec fn Reachability.agrees_with(self, ranking: Ranking) -> Bool {
-  lead_ahead(@forward.neighbors, ranking, 1) and lead_ahead(@backward.neighbors, ranking, -1)
 }
 
 // Starts with these edges, and with all of the nodes on one level.
 fn Reachability.new(node_count: Size, edges: [Edge]) -> Reachability {
   claim every ranking: Ranking {
-    if are_kept_by(edges, ranking) { result.agrees_with(ranking) }
+    if are_kept_by(edges, ranking) { result.added.agrees_with(ranking) }
   }
 
-  levels = List<Size>.filled(node_count, 0)
-  var paths = Reachability { forward: Search(node_count), backward: Search(node_count), levels }
-  for edge in edges { paths.add(edge.earlier, edge.later) }
-  paths
+  var added = Graph { forward: Search(node_count), backward: Search(node_count) }
+  for edge in edges { added.add(edge) }
+  Reachability { added, levels: List.filled(node_count, 0) }
 }
 
 // Adds an edge unless it would close a loop, and returns whether it did.
 fn Reachability.try_add(edit self, edge: Edge) -> Bool {
   claim every ranking: Ranking {
-    if (old self).agrees_with(ranking) and edge.is_kept_by(ranking) { result }
+    if (old self).added.agrees_with(ranking) and edge.is_kept_by(ranking) { result }
   }
 
   claim every ranking: Ranking {
-    if (old self).agrees_with(ranking) and (edge.is_kept_by(ranking) or not result) {
-      @agrees_with(ranking)
+    if (old self).added.agrees_with(ranking) and (edge.is_kept_by(ranking) or not result) {
+      @added.agrees_with(ranking)
     }
   }
 
-  high = @levels[edge.earlier]
-  low = @levels[edge.later]
-  if low <= high {
-    if @has_path(edge.later, edge.earlier) { return false }
-    turns = min(@forward.queue.size, @backward.queue.size)
-    @wasted_steps += @forward.steps_in(turns) + @backward.steps_in(turns)
-
-    // One search has seen all that it can, so no other node has to change its level.
-    if @forward.queue.size == turns {
-      for node in @forward.queue { @levels[node] = max(high, @levels[node]) }
-    } else {
-      for node in @backward.queue { @levels[node] = min(low, @levels[node]) }
+  earlier_level = @levels[edge.earlier]
+  later_level = @levels[edge.later]
+  if earlier_level >= later_level {
+    // Raising all that's after the edge, or lowering all that's before it, leaves none leading
+    // down.
+    match @added.search_for_loop(edge) {
+      :closes_loop => return false
+      :all_after(nodes, steps) => {
+        for node in nodes { @levels[node] = max(earlier_level, @levels[node]) }
+        @wasted_steps += steps
+      }
+      :all_before(nodes, steps) => {
+        for node in nodes { @levels[node] = min(later_level, @levels[node]) }
+        @wasted_steps += steps
+      }
     }
   }
 
-  @add(edge.earlier, edge.later)
+  @added.add(edge)
   true
 }
 
-// Sets the levels so that each of the coming edges climbs, up to the first that closes a loop. It
-// takes one pass over all of the edges, and there must be no loop among those that were added.
+// Sets the levels so that each of the coming edges climbs, up to the first that closes a loop.
 fn Reachability.plan_for(edit self, coming: [Edge]) {
-  claim @forward.neighbors == old @forward.neighbors, @backward.neighbors == old @backward.neighbors
+  claim identical(@added, old @added)
 
-  var followers = copy @forward.neighbors
-  var blocker_counts = @backward.neighbors.map(blockers => Int(blockers.size))
-  for edge in coming {
-    followers[edge.earlier].push(edge.later)
+  @levels = planned_levels(@added, coming)
+  @wasted_steps = 0
+}
+
+// Gives each node the next level once all that lead to it have theirs, which takes one pass over
+// the edges. There must be no loop among those that were added.
+fn planned_levels(added: Graph, coming: [Edge]) -> List<Size> {
+  node_count = added.forward.neighbors.size
+  var blocker_counts = added.backward.neighbors.map(blockers => Int(blockers.size))
+  var outgoing_indexes = List.filled(node_count, List<Size>())
+  for index, edge in coming {
+    outgoing_indexes[edge.earlier].push(index)
     blocker_counts[edge.later] += 1
   }
 
-  var free = List<Size>.filled_by(@levels.size, node => node), planned = coming
+  var free = List<Size>.filled_by(node_count, node => node)
   free.retain(node => blocker_counts[node] == 0)
-  for level in 0..@levels.size {
-    // While a loop blocks every node that's left, the plan gives up its last edge. That's the last
-    // of its node's followers, unless the node has its level and so has none left.
-    while free.is_empty() {
-      decreases planned.size
 
-      last = planned.last() else panic("the edges that were added have no loop")
-      planned = planned[..planned.size - 1]
-      if followers[last.earlier].pop() is some(later) {
-        unblock(later, edit blocker_counts, edit free)
+  // The plan is for the first `planned_count` of the coming edges.
+  var levels = List<Size?>.filled(node_count, none), planned_count = coming.size
+  for level in 0..node_count {
+    // While a loop blocks every node that's left, the plan gives up its last edge.
+    while free.is_empty() {
+      decreases planned_count
+
+      if planned_count == 0 { panic("the edges that were added have no loop") }
+      planned_count -= 1
+      given_up = coming[planned_count]
+      if levels[given_up.earlier] is none {
+        unblock(given_up.later, edit blocker_counts, edit free)
       }
     }
 
     node = free.pop() else panic("a node is free")
-    @levels[node] = level
-    for later in followers[node] { unblock(later, edit blocker_counts, edit free) }
-    followers[node].clear()
+    levels[node] = level
+    for later in added.forward.neighbors[node] { unblock(later, edit blocker_counts, edit free) }
+    for index in outgoing_indexes[node] {
+      if index < planned_count { unblock(coming[index].later, edit blocker_counts, edit free) }
+    }
   }
 
-  @wasted_steps = 0
+  levels.map(level => level else panic("every node has a level"))
 }
 
 fn unblock(node: Size, edit blocker_counts: List<Int>, edit free: List<Size>) {
@@ -155,37 +164,56 @@ fn unblock(node: Size, edit blocker_counts: List<Int>, edit free: List<Size>) {
   if blocker_counts[node] == 0 { free.push(node) }
 }
 
-fn Reachability.add(edit self, source: Size, target: Size) {
+// A directed graph, held by a search that follows its edges and by one that goes against them.
+type Graph { forward: Search, backward: Search }
+
+fn Graph.add(edit self, edge: Edge) {
   claim every ranking: Ranking {
-    if (old self).agrees_with(ranking) and ranking.of(source) <= ranking.of(target) {
+    if (old self).agrees_with(ranking) and ranking.of(edge.earlier) <= ranking.of(edge.later) {
       @agrees_with(ranking)
     }
   }
 
-  @forward.neighbors[source].push(target)
-  @backward.neighbors[target].push(source)
+  @forward.neighbors[edge.earlier].push(edge.later)
+  @backward.neighbors[edge.later].push(edge.earlier)
 }
 
-// Every node has a path to itself.
-fn Reachability.has_path(edit self, source: Size, target: Size) -> Bool {
+// What a search finds out about a new edge. If there's no loop, it has one whole set of nodes, and
+// the number of steps that it took.
+type Finding =
+  | closes_loop
+  // The later end, and every node that it leads to.
+  | all_after(List<Size>, Int)
+  // The earlier end, and every node that leads to it.
+  | all_before(List<Size>, Int)
+
+// Searches from both of a new edge's ends in turn, and stops when either search has nowhere left to
+// go. So extending a long chain at either end takes constant time.
+fn Graph.search_for_loop(edit self, edge: Edge) -> Finding {
   claim @forward.neighbors == old @forward.neighbors, @backward.neighbors == old @backward.neighbors
 
-  // A path that it finds is really there: no ranking of the edges can put the target first.
+  // A loop that it finds is really there: no ranking of the other edges keeps the new one.
   claim every ranking: Ranking {
-    if result and @agrees_with(ranking) { ranking.of(source) <= ranking.of(target) }
+    if result is :closes_loop and @agrees_with(ranking) { not edge.is_kept_by(ranking) }
   }
 
-  if source == target { return true }
-  @forward.restart(source)
-  @backward.restart(target)
+  if edge.earlier == edge.later { return :closes_loop }
+  @forward.restart(edge.later)
+  @backward.restart(edge.earlier)
   for turn in 0..@forward.neighbors.size {
-    invariant @forward.stays_ahead(1, source), @backward.stays_ahead(-1, target)
+    invariant @forward.stays_ahead(1, edge.later), @backward.stays_ahead(-1, edge.earlier)
 
     if turn == @forward.queue.size or turn == @backward.queue.size { break }
-    if @forward.meets(@backward, turn) or @backward.meets(@forward, turn) { return true }
+    if @forward.meets(@backward, turn) or @backward.meets(@forward, turn) { return :closes_loop }
   }
 
-  false
+  turns = min(@forward.queue.size, @backward.queue.size)
+  steps = @forward.steps_in(turns) + @backward.steps_in(turns)
+  if @forward.queue.size == turns {
+    :all_after(@forward.queue, steps)
+  } else {
+    :all_before(@backward.queue, steps)
+  }
 }
 
 // A breadth-first search. Its queue keeps the nodes that it has finished with, so that a restart

@@ -14,13 +14,27 @@ fn closes_loop(edge: Edge, added: [Edge]) -> Bool {
   graph_of(added).reached([edge.later])[edge.earlier]
 }
 
-test "it finds the paths that a search from one end does" (pairs: List<(Node, Node)>) {
+fn reached_from(start: Size, edges: [Edge]) -> List<Size> {
+  is_reached = graph_of(edges).reached([start])
+  List<Size>.filled_by(node_count, node => node).filter(node => is_reached[node])
+}
+
+test "it finds the paths that a search from one end does, or else all of the nodes at one end" (
+  pairs: List<(Node, Node)>,
+) {
   edges = pairs.map(((earlier, later)) => Edge { earlier, later })
   var paths = Reachability(node_count, edges)
+  reversed = pairs.map(((later, earlier)) => Edge { earlier, later })
   plain = graph_of(edges)
   for source in 0..node_count {
     for target, is_reached in plain.reached([source]) {
-      expect paths.has_path(source, target) == is_reached
+      match paths.added.search_for_loop(Edge { earlier: target, later: source }) {
+        :closes_loop => expect is_reached
+        :all_after(nodes, _) =>
+          expect not is_reached and nodes.sorted() == reached_from(source, edges)
+        :all_before(nodes, _) =>
+          expect not is_reached and nodes.sorted() == reached_from(target, reversed)
+      }
     }
   }
 }

@@ -1,4 +1,4 @@
-// The terms that the proof of `has_path` uses. A direction is 1 for the search that follows the
+// The terms that the proofs about the search use. A direction is 1 for the search that follows the
 // edges, and -1 for the one that goes against them.
 part of reachability
 
@@ -14,6 +14,11 @@ spec fn lead_ahead(neighbors: [List<Size>], ranking: Ranking, direction: Int) ->
   every node, list in neighbors {
     every neighbor in list { is_ahead(ranking, direction, node, neighbor) }
   }
+}
+
+// Whether no edge leads down to a lower rank.
+spec fn Graph.agrees_with(self, ranking: Ranking) -> Bool {
+  lead_ahead(@forward.neighbors, ranking, 1) and lead_ahead(@backward.neighbors, ranking, -1)
 }
 
 // The search has only found nodes that every ranking of its edges puts ahead of its start.
