@@ -18,10 +18,7 @@ fn insert_again(whole: Registry<Int>, edit other: Registry<Int>, take entries: L
   proved require have_different_keys(proposed), is_among(proposed, whole.requests)
   claim succeeds
 
-  prove every refusal: Refusal { not conflicts.is_real(proposed, refusal) } by {
-    orderable_entries_have_no_conflict(whole.requests, whole.layout, proposed, refusal)
-  }
-
+  proof subset_has_no_conflict(whole.requests, whole.layout, proposed)
   other.insert_all(entries)
 }
 
@@ -35,10 +32,7 @@ fn reload(edit registry: Registry<Int>, take entry: Entry<Int>) fails Refusal {
   spec whole = registry
   registry.remove(entry.key)
   spec proposed = registry.requests + [entry.request()]
-  prove every refusal: Refusal { not conflicts.is_real(proposed, refusal) } by {
-    orderable_entries_have_no_conflict(whole.requests, whole.layout, proposed, refusal)
-  }
-
+  proof subset_has_no_conflict(whole.requests, whole.layout, proposed)
   proof moving_last_permutes(whole.requests, entry.request())
   registry.insert(entry)
   proof permutation_sorted(registry.requests, whole.requests, has_lower_key)

@@ -8,7 +8,7 @@ part laws
 
 import ./src/conflicts
 import ./src/layout { Layout, settle }
-import ./src/proofs/acceptance { is_among, orderable_entries_have_no_conflict }
+import ./src/proofs/acceptance { is_among, is_sound, subset_has_no_conflict }
 import ./src/refusals
 import ./src/requests { Request, all_wishes, describes, have_different_keys, is_registered }
 import ./src/rules
@@ -170,12 +170,7 @@ pub fn Registry.remove(edit self, key: Str) -> ignorable Value? {
   claim every made in @dropped_wishes() { made.owner != key and made.wish.target != key }
 
   value = try @values.swap_remove(key)
-  @requests.retain(request => request.key != key)
-  prove every refusal: Refusal { not conflicts.is_real(@requests, refusal) } by {
-    orderable_entries_have_no_conflict(old @requests, @layout, @requests, refusal)
-  }
-
-  @layout = settle_compatible(@requests)
+  keep_only(edit @requests, edit @layout, request => request.key != key)
   value
 }
 
@@ -208,15 +203,29 @@ pub fn Registry.remove_all(edit self, keys: [Text]) -> ignorable List<Value?> {
 
   if removed.all(value => value is none) { return removed }
 
-  @requests.retain(request => @values.has(request.key))
-  prove every refusal: Refusal { not conflicts.is_real(@requests, refusal) } by {
-    orderable_entries_have_no_conflict(old @requests, @layout, @requests, refusal)
-  }
-
-  @layout = settle_compatible(@requests)
+  // Asking the map is faster than searching the keys, and gives the same answers.
+  proof filter_same(
+    @requests,
+    request => @values.has(request.key),
+    request => not keys.has(request.key),
+  )
+  keep_only(edit @requests, edit @layout, request => @values.has(request.key))
   removed
 }
 
+// Takes out the requests that don't stay, and settles the order of the rest.
+fn keep_only(edit requests: List<Request>, edit layout: Layout, stays: pure fn(Request) -> Bool) {
+  proved require requests.strictly_sorted(has_lower_key), is_sound(requests, layout)
+  claim requests == (old requests).filter(stays)
+  claim requests.strictly_sorted(has_lower_key)
+  claim identical(layout, settle(requests))
+
+  requests.retain(stays)
+  proof subset_has_no_conflict(old requests, layout, requests)
+  layout = settle_compatible(requests)
+}
+
+// Its callers have to prove that there's no conflict, which is why a removal is never refused.
 fn settle_compatible(compatible: [Request]) -> Layout {
   proved require compatible.strictly_sorted(has_lower_key)
   proved require every refusal: Refusal { not conflicts.is_real(compatible, refusal) }

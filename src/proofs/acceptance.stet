@@ -10,14 +10,23 @@ pub spec fn is_among(given: [Request], all: [Request]) -> Bool {
   every request in given { all.has(request) }
 }
 
-spec fn is_sound(all: [Request], layout: Layout) -> Bool {
+// The rules that a layout of these entries has to keep to show that they have no conflict.
+pub spec fn is_sound(all: [Request], layout: Layout) -> Bool {
   conflicts.replacements_agree(all)
     and conflicts.attachments_agree(all)
     and rules.firm_wishes_hold(all, layout)
     and rules.keeps_places(all, layout)
 }
 
-pub proof fn orderable_entries_have_no_conflict(
+// Any of a registry's entries would be accepted by themselves.
+pub proof fn subset_has_no_conflict(all: [Request], layout: Layout, given: [Request]) {
+  require is_sound(all, layout), is_among(given, all), have_different_keys(given)
+  claim every refusal: Refusal { not conflicts.is_real(given, refusal) } by {
+    refusal_would_be_wrong(all, layout, given, refusal)
+  }
+}
+
+proof fn refusal_would_be_wrong(
   all: [Request],
   layout: Layout,
   given: [Request],
