@@ -6,7 +6,14 @@ pub proof fn arrival_order_is_ignored(a: Registry<Int>, b: Registry<Int>) {
   require is_permutation(a.requests, b.requests)
   claim a.order() == b.order() and a.dropped_wishes() == b.dropped_wishes()
 
-  permutation_sorted(a.requests, b.requests, has_lower_key)
+  only_one_order_is_sorted(a.requests, b.requests)
+}
+
+proof fn only_one_order_is_sorted(first: [Request], second: [Request]) {
+  require is_permutation(first, second), are_sorted_by_key(first), are_sorted_by_key(second)
+  claim identical(first, second)
+
+  permutation_sorted(first, second, (a, b) => a.key < b.key)
 }
 
 // Entries that one registry has accepted are never refused by another that holds only some of the
@@ -35,7 +42,7 @@ fn reload(edit registry: Registry<Int>, take entry: Entry<Int>) fails Refusal {
   proof subset_has_no_conflict(whole.requests, whole.layout, proposed)
   proof moving_last_permutes(whole.requests, entry.request())
   registry.insert(entry)
-  proof permutation_sorted(registry.requests, whole.requests, has_lower_key)
+  proof only_one_order_is_sorted(registry.requests, whole.requests)
 }
 
 proof fn moving_last_permutes(all: [Request], moved: Request) {

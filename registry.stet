@@ -10,7 +10,9 @@ import ./src/conflicts
 import ./src/layout { Layout, settle }
 import ./src/proofs/acceptance { is_among, is_sound, subset_has_no_conflict }
 import ./src/refusals
-import ./src/requests { Request, all_wishes, describes, have_different_keys, is_registered }
+import ./src/requests {
+  Request, all_wishes, are_sorted_by_key, describes, have_different_keys, is_registered,
+}
 import ./src/rules
 
 pub type Place = requests.Place
@@ -50,7 +52,7 @@ pub type Registry<Value: Owned> {
   layout: Layout,
 }
   // The requests keep no trace of the order of arrival, and the layout comes from them alone.
-  claim @requests.strictly_sorted(has_lower_key)
+  claim are_sorted_by_key(@requests)
   claim identical(@layout, settle(@requests))
   claim every key: Text { @values.has(key) == is_registered(@requests, key) }
   claim conflicts.replacements_agree(@requests)
@@ -138,20 +140,18 @@ spec fn stores_values<Value: Owned>(
 
 fn merge(registered: [Request], arrivals: [Request]) -> List<Request> fails Refusal {
   claim if fails refusal { conflicts.is_real(registered + arrivals, refusal) }
-  claim if succeeds { result.strictly_sorted(has_lower_key) }
+  claim if succeeds { are_sorted_by_key(result) }
   claim if succeeds { is_permutation(result, registered + arrivals) }
   claim if succeeds { have_different_keys(registered + arrivals) }
 
   var all = registered + arrivals
-  all.sort_with(has_lower_key)
+  all.sort_with((a, b) => a.key < b.key)
   for at in 1..all.size {
     if all[at - 1].key == all[at].key { fail :duplicate_key(all[at].key) }
   }
 
   all
 }
-
-fn has_lower_key(a: Request, b: Request) -> Bool { a.key < b.key }
 
 // Takes out the entry that was registered under this very key, even if it's waiting or has been
 // replaced, and returns its value. Entries that replace it or are attached to it go back to
@@ -215,9 +215,9 @@ pub fn Registry.remove_all(edit self, keys: [Text]) -> ignorable List<Value?> {
 
 // Takes out the requests that don't stay, and settles the order of the rest.
 fn keep_only(edit requests: List<Request>, edit layout: Layout, stays: pure fn(Request) -> Bool) {
-  proved require requests.strictly_sorted(has_lower_key), is_sound(requests, layout)
+  proved require are_sorted_by_key(requests), is_sound(requests, layout)
   claim requests == (old requests).filter(stays)
-  claim requests.strictly_sorted(has_lower_key)
+  claim are_sorted_by_key(requests)
   claim identical(layout, settle(requests))
 
   requests.retain(stays)
@@ -227,7 +227,7 @@ fn keep_only(edit requests: List<Request>, edit layout: Layout, stays: pure fn(R
 
 // Its callers have to prove that there's no conflict, which is why a removal is never refused.
 fn settle_compatible(compatible: [Request]) -> Layout {
-  proved require compatible.strictly_sorted(has_lower_key)
+  proved require are_sorted_by_key(compatible)
   proved require every refusal: Refusal { not conflicts.is_real(compatible, refusal) }
 
   settle(compatible) catch _ { panic("only a real conflict is refused") }
