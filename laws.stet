@@ -108,15 +108,15 @@ pub proof fn no_wish_lapses_in_silence(registry: Registry<Int>, made: EntryWish)
     or (registry.get(made.wish.target) is not none
       and rules.is_respected(registry.layout, made.owner, made.wish))
 
-  all_wishes_has(registry.requests, made)
+  made_wish_is_in_lists(registry.requests, made)
 }
 
-proof fn all_wishes_has(all: [Request], made: EntryWish) {
+proof fn made_wish_is_in_lists(all: [Request], made: EntryWish) {
   require any request in all { request.key == made.owner and request.wishes.has(made.wish) }
-  claim all_wishes(all).has(made)
+  claim all_wishes(all).has(made), wishes_of(all, made.wish.strength).has(made)
 
   if all.last() is some(last) and not (last.key == made.owner and last.wishes.has(made.wish)) {
-    all_wishes_has(all[..all.size - 1], made)
+    made_wish_is_in_lists(all[..all.size - 1], made)
   }
 }
 

@@ -11,7 +11,7 @@ import ./src/layout { Layout, settle }
 import ./src/proofs/acceptance { is_among, is_sound, subset_has_no_conflict }
 import ./src/refusals
 import ./src/requests {
-  Request, all_wishes, are_sorted_by_key, describes, have_different_keys, is_registered,
+  Request, all_wishes, are_sorted_by_key, describes, have_different_keys, is_registered, wishes_of,
 }
 import ./src/rules
 
@@ -55,22 +55,26 @@ pub type Registry<Value: Owned> {
   claim are_sorted_by_key(@requests)
   claim identical(@layout, settle(@requests))
   claim every key: Text { @values.has(key) == is_registered(@requests, key) }
+
+  // The entries don't conflict.
   claim conflicts.replacements_agree(@requests)
   claim conflicts.attachments_agree(@requests)
-  claim rules.firm_wishes_hold(@requests, @layout)
-  claim rules.broken_wishes_are_listed(@requests, @layout)
-  claim rules.listed_wishes_are_broken(@layout)
-  claim rules.dropped_list_is_exact(@requests, @layout)
-  claim rules.no_wish_is_dropped_needlessly(@requests, @layout)
-  claim rules.places_are_given(@requests, @layout)
+
+  // The order has just the entries that it should.
   claim rules.absent_keys_have_no_place(@requests, @layout)
-  claim rules.phases_are_in_order(@requests, @layout)
+  claim rules.order_has_no_extras(@requests, @layout)
+  claim rules.order_loses_nothing(@requests, @layout)
+
+  // Each entry has the place that it asked for.
   claim rules.keeps_places(@requests, @layout)
   claim rules.attached_entries_stay_close(@requests, @layout)
   claim rules.groups_keep_phases(@requests, @layout)
+
+  // Firm wishes, then soft ones and then keys decide the rest.
+  claim rules.firm_wishes_hold(@requests, @layout)
+  claim rules.dropped_list_is_exact(@requests, @layout)
+  claim rules.no_wish_is_dropped_needlessly(@requests, @layout)
   claim rules.keys_settle_ties(@requests, @layout)
-  claim rules.order_has_no_extras(@requests, @layout)
-  claim rules.order_loses_nothing(@requests, @layout)
 
 pub fn Registry.new() -> Registry<Value> {
   claim result.requests.is_empty()

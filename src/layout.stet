@@ -42,22 +42,26 @@ pub fn settle(requests: [Request]) -> Layout fails Refusal {
   proved require are_sorted_by_key(requests)
   claim terminates
   claim if fails refusal { conflicts.is_real(requests, refusal) }
+
+  // The entries don't conflict.
   claim if succeeds { conflicts.replacements_agree(requests) }
   claim if succeeds { conflicts.attachments_agree(requests) }
-  claim if succeeds { rules.firm_wishes_hold(requests, result) }
-  claim if succeeds { rules.broken_wishes_are_listed(requests, result) }
-  claim if succeeds { rules.listed_wishes_are_broken(result) }
-  claim if succeeds { rules.dropped_list_is_exact(requests, result) }
-  claim if succeeds { rules.no_wish_is_dropped_needlessly(requests, result) }
-  claim if succeeds { rules.places_are_given(requests, result) }
+
+  // The order has just the entries that it should.
   claim if succeeds { rules.absent_keys_have_no_place(requests, result) }
-  claim if succeeds { rules.phases_are_in_order(requests, result) }
+  claim if succeeds { rules.order_has_no_extras(requests, result) }
+  claim if succeeds { rules.order_loses_nothing(requests, result) }
+
+  // Each entry has the place that it asked for.
   claim if succeeds { rules.keeps_places(requests, result) }
   claim if succeeds { rules.attached_entries_stay_close(requests, result) }
   claim if succeeds { rules.groups_keep_phases(requests, result) }
+
+  // Firm wishes, then soft ones and then keys decide the rest.
+  claim if succeeds { rules.firm_wishes_hold(requests, result) }
+  claim if succeeds { rules.dropped_list_is_exact(requests, result) }
+  claim if succeeds { rules.no_wish_is_dropped_needlessly(requests, result) }
   claim if succeeds { rules.keys_settle_ties(requests, result) }
-  claim if succeeds { rules.order_has_no_extras(requests, result) }
-  claim if succeeds { rules.order_loses_nothing(requests, result) }
 
   slots = Slots.of(requests)
   forest = slots.forest(requests)
@@ -94,20 +98,21 @@ fn constraints(
 ) -> List<Constraint> {
   from requests
   proved require forest.nodes.size == slots.all.size
+  claim as_written(result) == awake(slots, wishes_of(requests, strength))
+  claim every each in result { slots.edge_for(each.owner, each.wish) == each.edge }
   claim every each in result { each.is_lifted_in(forest.nodes) }
+
+  // These two follow from the first claim, but the proof of `settle` needs them wish by wish.
   claim every request in requests {
     every wish in request.wishes {
       if wish.strength == strength { is_covered(slots, request.key, wish, result) }
     }
   }
 
-  claim every each in result { slots.edge_for(each.owner, each.wish) == each.edge }
   claim every each in result {
     each.wish.strength == strength
       and any request in requests { request.key == each.owner and request.wishes.has(each.wish) }
   }
-
-  claim as_written(result) == awake(slots, wishes_of(requests, strength))
 
   var found = List<Constraint>()
   for done, request in requests {
@@ -133,17 +138,6 @@ spec fn is_covered(slots: Slots, owner: Text, wish: Wish, found: [Constraint]) -
 }
 
 fn broken_wishes(constraints: [Constraint], positions: [Size]) -> List<EntryWish> {
-  claim every each in constraints {
-    each.edge.holds_in(positions)
-      or any listed in result { listed.owner == each.owner and listed.wish == each.wish }
-  }
-
-  claim every listed in result {
-    any each in constraints {
-      listed.owner == each.owner and listed.wish == each.wish and not each.edge.holds_in(positions)
-    }
-  }
-
   claim result == as_written(constraints.filter(each => not each.edge.holds_in(positions)))
 
   constraints

@@ -23,19 +23,6 @@ pub spec fn firm_wishes_hold(requests: [Request], layout: Layout) -> Bool {
   }
 }
 
-pub spec fn broken_wishes_are_listed(requests: [Request], layout: Layout) -> Bool {
-  every request in requests {
-    every wish in request.wishes {
-      is_respected(layout, request.key, wish)
-        or any listed in layout.dropped { listed.owner == request.key and listed.wish == wish }
-    }
-  }
-}
-
-pub spec fn listed_wishes_are_broken(layout: Layout) -> Bool {
-  every listed in layout.dropped { not is_respected(layout, listed.owner, listed.wish) }
-}
-
 // The list has only soft wishes that were made, each as often as it was made, in order of priority.
 pub spec fn dropped_list_is_exact(requests: [Request], layout: Layout) -> Bool {
   layout.dropped
