@@ -212,7 +212,7 @@ A bug in one of these would be a panic, and not a wrong order or a wrong refusal
 - Indexes are in range, and there are at most 2^30 entries and as many wishes, which is `graph`'s limit.
 
 ## What's only tested
-- No call panics. That's tried on thousands of small registries, on tangles of up to about 200 entries, and on chains of 20,000.
+- No call panics. That's tried on thousands of small registries, on random ones of up to about 200 entries, and on chains of 20,000.
 - A firm loop names no entry twice, and has no detour: a firm wish between two of its entries only ever leads to the next one, unless the loop has attachments and that wish closes no smaller conflict.
 - A firm loop shows just the attachments that it rests on: its links conflict by themselves, and wouldn't with any one of those attachments left out.
 - The rivals that are shown are the two with the lowest keys.

@@ -27,8 +27,9 @@ pub type Reason = refusals.Reason
 pub type Placement = refusals.Placement
 pub type Rivals = refusals.Rivals
 
-// With `place: :instead_of(key)`, an entry takes over that key's phase, its wishes and the wishes
-// aimed at it, and adds any of its own. Until that key is present, the replacement isn't either.
+// With `place: :instead_of(key)`, an entry takes over that key's place: its phase, or its anchor
+// and side. It also inherits that key's wishes, those aimed at it and whatever is attached to it,
+// and adds any wishes of its own. Until that key is present, the replacement isn't either.
 //
 // With `:right_before(key)` or `:right_after(key)`, it's attached to that anchor, and waits for it
 // in the same way. Only what's attached to the anchor, directly or through others, comes between

@@ -118,7 +118,7 @@ fn edges_to_bases(requests: [Request]) -> List<Edge> {
 
   var edges = List<Edge>()
   for at, request in requests {
-    invariant every edge in edges { names(requests, edge.earlier, edge.later) }
+    invariant every edge in edges { has_base(requests, edge.earlier, edge.later) }
 
     if base_of(request.place) is some(base) and indexes.get(base) is some(base_at) {
       edges.push(Edge { earlier: at, later: base_at })

@@ -66,7 +66,7 @@ pub fn settle(requests: [Request]) -> Layout fails Refusal {
   slots = Slots.of(requests)
   forest = slots.forest(requests)
   firm = constraints(slots, forest, requests, :firm)
-  if find_loop(slots, forest, firm, requests) is some(links) { fail :firm_loop(links) }
+  if find_firm_loop(slots, forest, firm, requests) is some(links) { fail :firm_loop(links) }
 
   soft = constraints(slots, forest, requests, :soft)
   kept = edges_to_keep(forest, edges_of(firm), edges_of(soft))

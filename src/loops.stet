@@ -11,7 +11,12 @@ fn Step.edge(self) -> Edge {
   }
 }
 
-fn find_loop(slots: Slots, forest: Forest, firm: [Constraint], requests: [Request]) -> List<Link>? {
+fn find_firm_loop(
+  slots: Slots,
+  forest: Forest,
+  firm: [Constraint],
+  requests: [Request],
+) -> List<Link>? {
   proved require are_in_step(requests, slots, forest.nodes)
   proved require every each in firm {
     each.is_firm_in(slots, requests) and each.is_lifted_in(forest.nodes)
@@ -134,7 +139,7 @@ fn links_for(slots: Slots, forest: Forest, steps: [Step], requests: [Request]) -
   proved require every step in steps { step.is_true_of(slots, forest.nodes, requests) }
   claim conflicts.is_firm_loop(requests, result)
 
-  if not joins_up(steps) { panic("each route ends where the next wish starts") }
+  if not steps_join_up(steps) { panic("each route ends where the next wish starts") }
   links = steps.map(step => link_for(slots, forest, step, requests))
 
   // The links join up because the steps that they show do.
@@ -148,7 +153,7 @@ fn links_for(slots: Slots, forest: Forest, steps: [Step], requests: [Request]) -
   links
 }
 
-fn joins_up(steps: [Step]) -> Bool {
+fn steps_join_up(steps: [Step]) -> Bool {
   claim result == form_loop(steps)
 
   steps[steps.size - 1].edge().later == steps[0].edge().earlier

@@ -114,7 +114,7 @@ pub fn find_loop(node_count: Size, edges: [Edge]) -> List<Int>? {
   indexes = tightest_loop(edges, way_back)
 
   // The graph package doesn't claim that its paths join up, so this checks that one does.
-  if not joins_up(edges, indexes) { panic("the way back leads to the first edge") }
+  if not edges_join_up(edges, indexes) { panic("the way back leads to the first edge") }
   indexes
 }
 
@@ -145,7 +145,7 @@ pub spec fn is_loop(edges: [Edge], indexes: [Int]) -> Bool {
     and edges[indexes[indexes.size - 1]].later == edges[indexes[0]].earlier
 }
 
-fn joins_up(edges: [Edge], indexes: [Int]) -> Bool {
+fn edges_join_up(edges: [Edge], indexes: [Int]) -> Bool {
   claim result == is_loop(edges, indexes)
 
   var node = edges[indexes[indexes.size - 1]].later

@@ -10,7 +10,7 @@ import ./ranking { Ranking }
 
 // A plan takes a pass over the whole graph, and may only spare the searches up to the next edge
 // that's left out. So searches first get to waste this many steps for each node and edge. With much
-// less, plans slow down a tangle in which many edges are left out.
+// less, plans slow down a graph from which many edges are left out.
 const patience = 24
 
 // Returns the firm edges, followed by each soft edge in turn that makes no loop with those that

@@ -2,17 +2,17 @@
 part of depths
 
 // Whether the request at one index replaces or is attached to the one at another.
-spec fn names(requests: [Request], at: Int, base_at: Int) -> Bool {
+spec fn has_base(requests: [Request], at: Int, base_at: Int) -> Bool {
   0 <= at < requests.size
     and 0 <= base_at < requests.size
     and base_of(requests[at].place) == requests[base_at].key
 }
 
 spec fn are_edges_to_bases(requests: [Request], edges: [Edge]) -> Bool {
-  (every edge in edges { names(requests, edge.earlier, edge.later) })
+  (every edge in edges { has_base(requests, edge.earlier, edge.later) })
     and every a in 0..requests.size {
       every b in 0..requests.size {
-        if names(requests, a, b) {
+        if has_base(requests, a, b) {
           any edge in edges { edge.earlier == a and edge.later == b }
         }
       }
@@ -22,7 +22,7 @@ spec fn are_edges_to_bases(requests: [Request], edges: [Edge]) -> Bool {
 spec fn has_bases_first(requests: [Request], order: [Size]) -> Bool {
   lists_each_once(order, requests.size) and every i, at in order {
     every j, base_at in order {
-      if names(requests, at, base_at) { j < i }
+      if has_base(requests, at, base_at) { j < i }
     }
   }
 }

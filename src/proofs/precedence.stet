@@ -1,7 +1,7 @@
-// The terms and the lemma that the proof of `ranks` uses.
+// The terms and lemmas that show `ranks` to respect every edge, and to take the lowest free node.
 part of precedence
 
-spec fn is_placed(placed: [Size?], node: Int) -> Bool {
+spec fn has_rank(placed: [Size?], node: Int) -> Bool {
   0 <= node < placed.size and placed[node] is not none
 }
 
@@ -11,7 +11,7 @@ spec fn edges_between(edges: [Edge], earlier: Int, later: Int) -> Int {
 
 // The number of edges that lead to a node from nodes that haven't been placed.
 spec fn blockers(edges: [Edge], placed: [Size?], node: Int) -> Int {
-  edges.count(edge => edge.later == node and not is_placed(placed, edge.earlier))
+  edges.count(edge => edge.later == node and not has_rank(placed, edge.earlier))
 }
 
 // The followers and the counts are those of exactly these edges.
@@ -37,7 +37,7 @@ spec fn are_counted(edges: [Edge], placed: [Size?], counts: [Int], untold: [Size
 // A node is only free or placed if nothing blocks it, and then only once.
 spec fn are_released_once(free: [Size], placed: [Size?], counts: [Int]) -> Bool {
   every node in 0..counts.size {
-    free.count_of(node) + (if is_placed(placed, node) { 1 } else { 0 })
+    free.count_of(node) + (if has_rank(placed, node) { 1 } else { 0 })
       <= if counts[node] == 0 { 1 } else { 0 }
   }
 }
@@ -57,7 +57,7 @@ spec fn are_in_order(edges: [Edge], placed: [Size?], next_rank: Int) -> Bool {
 }
 
 proof fn placing_unblocks(edges: [Edge], before: [Size?], after: [Size?], node: Int, other: Int) {
-  require before.size == after.size, is_placed(after, node), not is_placed(before, node)
+  require before.size == after.size, has_rank(after, node), not has_rank(before, node)
   require every at in 0..before.size { at == node or before[at] == after[at] }
   claim blockers(edges, before, other)
     == blockers(edges, after, other) + edges_between(edges, node, other)
@@ -66,12 +66,12 @@ proof fn placing_unblocks(edges: [Edge], before: [Size?], after: [Size?], node: 
 // A node that nothing blocks is free, or has been placed.
 spec fn none_are_forgotten(free: [Size], placed: [Size?], counts: [Int]) -> Bool {
   every node in 0..counts.size {
-    counts[node] != 0 or is_placed(placed, node) or free.count_of(node) > 0
+    counts[node] != 0 or has_rank(placed, node) or free.count_of(node) > 0
   }
 }
 
 spec fn was_waiting(placed: [Size?], node: Int, rank: Int) -> Bool {
-  not (is_placed(placed, node) and placed[node] is some(own) and own < rank)
+  not (has_rank(placed, node) and placed[node] is some(own) and own < rank)
 }
 
 // When a node was placed, each lower one that was still waiting was blocked by another that was.
@@ -91,7 +91,7 @@ spec fn lowest_went_first(edges: [Edge], placed: [Size?]) -> Bool {
 
 proof fn placing_the_lowest(edges: [Edge], placed: [Size?], node: Size, rank: Size) {
   require node < placed.size, placed[node] is none, are_in_order(edges, placed, rank)
-  require every low in 0..node { is_placed(placed, low) or blockers(edges, placed, low) != 0 }
+  require every low in 0..node { has_rank(placed, low) or blockers(edges, placed, low) != 0 }
   require lowest_went_first(edges, placed)
   claim lowest_went_first(edges, placed.with_item_at(node, rank))
 }

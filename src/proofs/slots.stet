@@ -1,4 +1,5 @@
-// The terms that the proof of `Slots.of` uses.
+// The terms and lemmas that show each line of replacements to share one slot and one depth, and
+// `find_replacement_loop` to miss no loop.
 part of slots
 
 spec fn is_successor(successors: Successors, key: Text) -> Bool {

@@ -7,7 +7,7 @@ import ./model { Model }
 
 // Entries whose firm wishes all agree with the order that they're returned in, and whose soft
 // wishes are random.
-fn tangle(edit rng: Rng) -> List<Entry<Text>> {
+fn draw_orderable(edit rng: Rng) -> List<Entry<Text>> {
   var keys = List.filled_by(20 + rng.below(200), number => "{number}")
   rng.shuffle(edit keys)
   phase_size = 10 + rng.below(keys.size)
@@ -32,16 +32,16 @@ fn tangle(edit rng: Rng) -> List<Entry<Text>> {
   entries
 }
 
-test "a tangle of soft wishes is accepted if the firm ones can hold" {
+test "random soft wishes are accepted if the firm ones can hold" {
   var rng = random.new(u64(each(0..200))), menu = registry_of([])
-  entries = tangle(edit rng)
+  entries = draw_orderable(edit rng)
   menu.insert_all(entries)
   expect menu.order().sorted() == entries.map(each => each.key).sorted()
 }
 
-test "a loop is found in a tangle, and has no detour and no entry twice" {
+test "a loop is found among many other wishes, and has no detour and no entry twice" {
   var rng = random.new(u64(each(0..200))), menu = registry_of([])
-  var entries = tangle(edit rng)
+  var entries = draw_orderable(edit rng)
 
   // A ring of firm wishes, which the others may cut short. In one phase, it takes a search.
   for edit each in entries { each.place = :phase(0) }
@@ -65,9 +65,9 @@ fn attach_most(edit rng: Rng, edit entries: List<Entry<Text>>) {
   }
 }
 
-test "in a tangle of groups, the soft wishes that hold can be made firm, and no other can join them" {
+test "among many groups, the soft wishes that hold can be made firm, and no other can join them" {
   var rng = random.new(u64(each(0..100))), menu = registry_of([])
-  var entries = tangle(edit rng)
+  var entries = draw_orderable(edit rng)
   attach_most(edit rng, edit entries)
   menu.insert_all(entries)
 
