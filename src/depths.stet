@@ -7,11 +7,18 @@ import ./ranking { lists_each_once }
 import ./refusals { Placement, Refusal }
 import ./requests { Place, Request, anchor_of, base_of, have_different_keys, replaces }
 
-// Maps the key of each present entry to the number of attachments on its way to a phase.
-pub type Depths = Map<Text, Size>
+// An entry's depth is the number of attachments on its way to a phase.
+pub type Depths =
+  // Nothing is attached, so there was no need to work them out.
+  | all_zero
+  | by_key(Map<Text, Size>)
 
-pub spec fn has_no_attachments(requests: [Request]) -> Bool {
-  every request in requests { anchor_of(request.place) is none }
+// Returns the depth of an entry that's present, and none for an attached entry that waits.
+pub fn Depths.of(self, key: Str) -> Size? {
+  match self {
+    :all_zero => 0
+    :by_key(depths) => depths.get(key)
+  }
 }
 
 pub spec fn are_depths_of(requests: [Request], depths: Depths) -> Bool {
@@ -20,29 +27,25 @@ pub spec fn are_depths_of(requests: [Request], depths: Depths) -> Bool {
 
 pub spec fn has_depth(request: Request, depths: Depths) -> Bool {
   match request.place {
-    :phase(_) => depths.get(request.key) == 0
-    :instead_of(target) => depths.get(request.key) == depths.get(target)
-    :right_before(anchor) | :right_after(anchor) => if depths.get(anchor) is some(above) {
-      depths.get(request.key) is some(depth) and depth == above + 1
+    :phase(_) => depths.of(request.key) == 0
+    :instead_of(target) => depths.of(request.key) == depths.of(target)
+    :right_before(anchor) | :right_after(anchor) => if depths.of(anchor) is some(above) {
+      depths.of(request.key) is some(depth) and depth == above + 1
     } else {
-      not depths.has(request.key)
+      depths.of(request.key) is none
     }
   }
 }
 
-// The caller has ruled out loops of replacements alone. Only attachments need depths, so if there
-// are none, this does no work and returns no depths.
+// The caller has ruled out loops of replacements alone.
 pub fn depths_of(requests: [Request]) -> Depths fails Refusal {
   proved require have_different_keys(requests)
   proved require conflicts.replacements_agree(requests)
   claim if fails refusal { conflicts.is_real(requests, refusal) }
   claim if succeeds { conflicts.attachments_agree(requests) }
-  claim if succeeds {
-    has_no_attachments(requests) or are_depths_of(requests, result)
-  }
+  claim if succeeds { are_depths_of(requests, result) }
 
-  var depths = Depths()
-  if requests.all(request => anchor_of(request.place) is none) { return depths }
+  if requests.all(request => anchor_of(request.place) is none) { return :all_zero }
 
   edges = edges_to_bases(requests)
   if precedence.find_loop(requests.size, edges) is some(indexes) {
@@ -56,17 +59,18 @@ pub fn depths_of(requests: [Request]) -> Depths fails Refusal {
     }
   }
 
+  var depths = Map<Text, Size>()
   for done, at in order {
     invariant every key, _ in depths {
       any turn in 0..done { requests[order[turn]].key == key }
     }
 
-    invariant every turn in 0..done { has_depth(requests[order[turn]], depths) }
+    invariant every turn in 0..done { has_depth(requests[order[turn]], :by_key(depths)) }
 
     if depth_of(requests[at].place, depths) is some(depth) { depths[requests[at].key] = depth }
   }
 
-  depths
+  :by_key(depths)
 }
 
 fn placements(requests: [Request], edges: [Edge], indexes: [Int]) -> List<Placement> {
@@ -95,7 +99,7 @@ fn bases_first(requests: [Request], edges: [Edge]) -> List<Size> {
 }
 
 // Returns an entry's depth, given that of the key which it names, or none if it has to wait.
-fn depth_of(place: Place, depths: Depths) -> Size? {
+fn depth_of(place: Place, depths: Map<Text, Size>) -> Size? {
   match place {
     :phase(_) => 0
     :instead_of(target) => depths.get(target)

@@ -2,7 +2,7 @@
 part proofs/slots
 
 import ./conflicts
-import ./depths { Depths, are_depths_of, depths_of, has_no_attachments }
+import ./depths { Depths, are_depths_of, depths_of }
 import ./forest { Forest, Node, Seat }
 import ./lines { Line }
 import ./precedence { Edge }
@@ -60,7 +60,8 @@ pub fn Slots.of(requests: [Request]) -> Slots fails Refusal {
     }
 
     invariant every done in requests[..at] {
-      if done.place is :phase(_) or (anchor_of(done.place) is not none and depths.has(done.key)) {
+      if done.place is :phase(_)
+          or (anchor_of(done.place) is not none and depths.of(done.key) is not none) {
         slots.by_key.has(done.key)
       }
     }
@@ -73,7 +74,7 @@ pub fn Slots.of(requests: [Request]) -> Slots fails Refusal {
     match request.place {
       :phase(_) => slots.add(request, at, 0, successors)
       :instead_of(_) => {}
-      :right_before(_) | :right_after(_) => if depths.get(request.key) is some(depth) {
+      :right_before(_) | :right_after(_) => if depths.of(request.key) is some(depth) {
         slots.add(request, at, depth, successors)
       }
     }

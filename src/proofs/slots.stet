@@ -106,24 +106,22 @@ spec fn Slot.has_depth_from(self, depths: Depths) -> Bool {
   if @line.place is :phase(_) {
     @depth == 0
   } else {
-    @line.keys.size > 0 and depths.get(@line.keys[0]) == @depth
+    @line.keys.size > 0 and depths.of(@line.keys[0]) == @depth
   }
 }
 
 proof fn line_shares_depth(requests: [Request], depths: Depths, line: Line) {
   require are_depths_of(requests, depths), line.is_in(requests)
-  claim every key in line.keys { depths.get(key) == depths.get(line.keys[0]) }
+  claim every key in line.keys { depths.of(key) == depths.of(line.keys[0]) }
 }
 
 proof fn depths_are_kept(slots: Slots, requests: [Request], depths: Depths) {
-  require has_no_attachments(requests) or are_depths_of(requests, depths)
+  require are_depths_of(requests, depths)
   require every slot in slots.all { slot.line.is_in(requests) and slot.has_depth_from(depths) }
   claim slots.have_depths()
-  claim has_no_attachments(requests) or every key, _ in slots.by_key { depths.has(key) }
+  claim every key, _ in slots.by_key { depths.of(key) is not none }
 
-  if not has_no_attachments(requests) {
-    prove every key, slot in slots.by_key { depths.get(key) == slots.all[slot].depth } by {
-      line_shares_depth(requests, depths, slots.all[slot].line)
-    }
+  prove every key, slot in slots.by_key { depths.of(key) == slots.all[slot].depth } by {
+    line_shares_depth(requests, depths, slots.all[slot].line)
   }
 }
