@@ -139,27 +139,48 @@ A refusal doesn't hand the entries back, so a value that can't be copied, such a
 ## Speed
 Lookups take constant time, and iteration does no sorting. Each insertion or removal settles the whole order again, so give thousands of entries to `insert_all`, and many keys to `remove_all`. `dormant_wishes` goes through all of the wishes each time that it's called.
 
-These times are from one machine, where runs differ by a third or more, and bench/main.stet and bench/limits.stet repeat all but the 90 s one. Each is for its shape alone, and isn't a bound. In a *chain*, each entry has a firm wish about its neighbor. In a *pipeline*, each step must come after the one before, and would like to come after each of the 20 before it. In a *tangle*, each entry would like to come after three random ones.
+**What's slow** is dropping thousands of soft wishes among entries that are all on loops of wishes together, as in the table's last rows. Each dropped wish takes a search, and may make the kept ones after it take searches too, up to a few dozen passes over all of the wishes. One at a time, every insertion or removal pays for all of that again.
 
-| Shape | As a batch | One at a time |
-|-|-|-|
-| A chain | 100,000 in 0.06 s | 1,000 in 0.06 s, and 5,000 in 1.7 s |
-| Each entry attached to the one before, with a firm wish to come after the first | 100,000 in 0.08 s | 1,000 in 0.2 s |
-| A pipeline | 10,000 in 0.04 s, and 100,000 in 0.7 s | 1,000 in 0.5 s |
-| A pipeline, and a plug-in that would like to come before its first step and after its last (or, one at a time, its middle one) | 10,000 in 0.06 s, and 100,000 in 1.1 s | 1,000 in 1 s |
-| A tangle | 10,000 in 0.1 s | 1,000 in 0.4 s |
-| Removing all of a chain | | 1,000 in 0.05 s, and 5,000 in 1.2 s |
-| Removing 1,000 of a tangle of 10,000 | 0.08 s | about 90 s |
+The table's times are for these shapes of registry:
+- In a *chain*, each entry must come after the next. In a *ring*, each would like to, and the last would like to come after the first.
+- In a *line of replacements*, each entry replaces the one before. In *nested groups*, each is attached to the one before, and must come after the first.
+- In a *pipeline*, each step must come after the one before, and would like to come after each of the 20 before it. Its *plug-in* would like to come before the first step and after the last (or, one at a time, the middle one).
+- In an *opposed pipeline*, each step would also like to come before the first. An *opposed chain* is the same without the 20 soft wishes.
+- A *loose pipeline* is a pipeline and its plug-in with shuffled keys, and with each firm wish changed to a soft one that can't hold.
+- In a *tangle*, each entry would like to come after three random ones, or after 20 in a *dense tangle*. In a *grouped tangle*, each entry after the first 100 is attached to one of those.
 
-**What's still slow** is dropping thousands of soft wishes among entries that are all on loops of wishes together. Each dropped wish takes a search, and may make the kept ones after it take searches too, up to a few dozen passes over all of the wishes. One at a time, every insertion pays for all of that again.
+`stet build bench/main.stet -o tmp/bench && tmp/bench` prints these rows, in about five minutes. They're from one run on one machine, where runs can differ by a factor of two. Each time is for its shape alone, and isn't a bound.
 
-| Shape | Dropped | Time |
-|-|-|-|
-| A tangle of 100,000, as a batch | 55,000 | 15 to 20 s |
-| A tangle of 5,000, one at a time | 2,700 | 29 s |
-| A tangle of 10,000 with 20 wishes each, as a batch | 86,000 | 0.9 s |
-| A pipeline of 10,000 whose steps would all like to come before the first, as a batch | 10,000 | 1.2 s |
-| The pipeline of 10,000 and its plug-in as a batch, but with shuffled keys, and each firm wish changed to a soft one that can't hold | 10,000 | 5 s |
+| Shape | Entries | Dropped wishes | Time |
+|-|-|-:|-:|
+| Chain | 100,000 as a batch | 0 | 94 ms |
+| Chain | 100 one at a time | 0 | 2 ms |
+| Chain | 100 of 100 removed one at a time | 0 | 1 ms |
+| Chain | 1,000 one at a time | 0 | 161 ms |
+| Chain | 1,000 of 1,000 removed one at a time | 0 | 134 ms |
+| Chain | 5,000 one at a time | 0 | 4,953 ms |
+| Chain | 5,000 of 5,000 removed one at a time | 0 | 3,529 ms |
+| Ring | 100,000 as a batch | 1 | 119 ms |
+| Line of replacements | 100,000 as a batch | 0 | 70 ms |
+| Nested groups | 100,000 as a batch | 0 | 216 ms |
+| Nested groups | 1,000 one at a time | 0 | 450 ms |
+| Pipeline | 10,000 as a batch | 0 | 60 ms |
+| Pipeline and plug-in | 10,001 as a batch | 1 | 99 ms |
+| Pipeline | 100,000 as a batch | 0 | 499 ms |
+| Pipeline and plug-in | 100,001 as a batch | 1 | 2,045 ms |
+| Pipeline | 1,000 one at a time | 0 | 1,058 ms |
+| Pipeline and plug-in | 1,001 one at a time | 1 | 2,116 ms |
+| Opposed chain | 10,000 as a batch | 10,000 | 353 ms |
+| Opposed pipeline | 10,000 as a batch | 10,000 | 2,783 ms |
+| Loose pipeline | 10,001 as a batch | 10,000 | 11,234 ms |
+| Grouped tangle | 10,000 as a batch | 14,632 | 28 ms |
+| Dense tangle | 10,000 as a batch | 86,358 | 1,924 ms |
+| Tangle | 10,000 as a batch | 5,435 | 240 ms |
+| Tangle | 100,000 as a batch | 54,841 | 33,143 ms |
+| Tangle | 1,000 one at a time | 584 | 658 ms |
+| Tangle | 5,000 one at a time | 2,760 | 52,191 ms |
+| Tangle | 1,000 of 10,000 removed as a batch | 3,806 | 145 ms |
+| Tangle | 1,000 of 10,000 removed one at a time | 3,806 | 176,207 ms |
 
 ## What's proved
 The claims are in registry.stet and laws.stet, and src/rules.stet and src/conflicts.stet define their terms. In these rules, an entry's wishes include those that it inherits. A dormant wish, or one between an entry and its own replacement, asks for nothing, so it never counts as broken.

@@ -1,118 +1,99 @@
-// Times large registries of the shapes that are hardest to settle.
+// Prints README.md's table of times, row for row. It takes about five minutes.
 import random
-import registry { Entry, Registry, Wish }
-import ./shapes { pipeline, plug_in, step_keys, tangle }
+import registry { Entry, Registry }
+import ./shapes { plug_in, step_keys }
 
-const batch_size = 100_000
+// Times some work on a registry, and prints its row.
+fn time<E>(title: Str, take steps: Registry<Int>, work: fn(edit Registry<Int>) fails E) {
+  start = Clock.monotonic()
+  work(edit steps)
+  elapsed = Clock.monotonic() - start
+  dropped = Int(steps.dropped_wishes().size).with_commas()
+  Console.print("| {title} | {dropped} | {elapsed.ms().with_commas()} ms |")
+}
 
-// Each soft wish that's dropped costs a search, so most batches that drop many are smaller.
-const contested_size = 10_000
+fn count_of(entries: [Entry<Int>]) -> Text { Int(entries.size).with_commas() }
 
-fn key(number: Int) -> Text { "entry-{number.zero_pad(7)}" }
+fn time_batch(shape: Str, batch: [Entry<Int>]) {
+  title = "{shape} | {count_of(batch)} as a batch"
+  time(title, Registry.new(), (edit steps) => steps.insert_all(batch))
+}
 
-fn entries(count: Size, wishes_of: fn(Int) -> List<Wish>) -> List<Entry<Int>> {
-  List.filled_by(count, number => Entry {
-    key: key(number),
-    value: number,
-    wishes: wishes_of(number),
+fn time_singly(shape: Str, arrivals: [Entry<Int>]) {
+  title = "{shape} | {count_of(arrivals)} one at a time"
+  time(title, Registry.new(), (edit steps) => for entry in arrivals { steps.insert(entry) })
+}
+
+fn time_batch_removal(shape: Str, loaded: [Entry<Int>], count: Size) {
+  leaving = loaded.last_items(count)
+  title = "{shape} | {count_of(leaving)} of {count_of(loaded)} removed as a batch"
+  time(title, registry_of(loaded), (edit steps) => {
+    steps.remove_all(leaving.map(entry => entry.key))
   })
 }
 
-fn time<E>(title: Str, fill: fn(edit Registry<Int>) fails E) {
+fn time_single_removals(shape: Str, loaded: [Entry<Int>], count: Size) {
+  leaving = loaded.last_items(count)
+  title = "{shape} | {count_of(leaving)} of {count_of(loaded)} removed one at a time"
+  time(title, registry_of(loaded), (edit steps) => {
+    for entry in reverse leaving { steps.remove(entry.key) }
+  })
+}
+
+fn registry_of(entries: [Entry<Int>]) -> Registry<Int> {
   var steps = Registry<Int>.new()
-  start = Clock.monotonic()
-  fill(edit steps)
-  elapsed = Clock.monotonic() - start
-  counts = "{steps.order().size} present, {steps.dropped_wishes().size} dropped"
-  Console.print("{title}: {elapsed.ms()} ms, {counts}")
+  steps.insert_all(entries)
+  steps
 }
 
-fn time_batch(title: Str, batch: [Entry<Int>]) {
-  time(title, (edit steps) => steps.insert_all(batch))
+// Rows with the same counts get the same tangle.
+fn tangle_of(count: Size, wish_count: Size = 3) -> List<Entry<Int>> {
+  var rng = random.new(1)
+  shapes.tangle(edit rng, step_keys(count), wish_count)
 }
 
-fn time_singly(title: Str, arrivals: [Entry<Int>]) {
-  time(title, (edit steps) => for entry in arrivals { steps.insert(entry) })
+fn time_chains() {
+  time_batch("Chain", shapes.chain(step_keys(100_000)))
+  for count in [100, 1_000, 5_000] {
+    chain = shapes.chain(step_keys(count))
+    time_singly("Chain", chain)
+    time_single_removals("Chain", chain, count)
+  }
+
+  time_batch("Ring", shapes.ring(step_keys(100_000)))
+  time_batch("Line of replacements", shapes.line_of_replacements(step_keys(100_000)))
+  time_batch("Nested groups", shapes.nested_groups(step_keys(100_000)))
+  time_singly("Nested groups", shapes.nested_groups(step_keys(1_000)))
 }
 
-fn time_removals(batch: [Entry<Int>]) {
-  var steps = Registry<Int>.new()
-  steps.insert_all(batch)
-  start = Clock.monotonic()
-  for entry in reverse batch { steps.remove(entry.key) }
-  elapsed = Clock.monotonic() - start
-  Console.print("removed one at a time: {elapsed.ms()} ms, {steps.order().size} left")
-}
-
-// A plug-in puts all of a pipeline's wishes on a loop, but only one is dropped.
 fn time_pipelines() {
   for count in [10_000, 100_000] {
-    steps = pipeline(step_keys(count), 20)
-    time_batch("pipeline", steps)
-    time_batch("pipeline and plug-in", steps + [plug_in("zplug", "step0", "step{count - 1}")])
+    steps = shapes.pipeline(step_keys(count), 20)
+    time_batch("Pipeline", steps)
+    time_batch("Pipeline and plug-in", steps + [plug_in("zplug", "step0", "step{count - 1}")])
   }
 
-  few = pipeline(step_keys(1_000), 20)
-  time_singly("pipeline one at a time", few)
-  time_singly("plug-in and pipeline one at a time", [plug_in("zplug", "step0", "step500")] + few)
+  few = shapes.pipeline(step_keys(1_000), 20)
+  time_singly("Pipeline", few)
+  time_singly("Pipeline and plug-in", [plug_in("zplug", "step0", "step500")] + few)
 }
 
-// The shapes that are still slow.
 fn time_many_drops() {
   var rng = random.new(1)
-  time_batch("large soft tangle", tangle(edit rng, step_keys(batch_size), 3))
-  time_batch("dense soft tangle", tangle(edit rng, step_keys(contested_size), 20))
-  for count in [1_000, 5_000] {
-    time_singly("soft tangle one at a time", tangle(edit rng, step_keys(count), 3))
-  }
-
-  var keys = step_keys(contested_size), opposed = pipeline(keys, 20)
-  for edit step in opposed { step.wishes.push(Wish.before(keys[0]).if_possible()) }
-  time_batch("pipeline whose steps would all like to be first", opposed)
-
-  rng.shuffle(edit keys)
-  var loose = pipeline(keys, 20)
-  for at in 1..loose.size { loose[at].wishes[0] = Wish.after(keys[at]).if_possible() }
-  loose.push(plug_in("zplug", keys[0], keys[keys.size - 1]))
-  time_batch("soft pipeline with a dropped wish at each step, and plug-in", loose)
+  keys = step_keys(10_000)
+  time_batch("Opposed chain", shapes.opposed_pipeline(keys, 0))
+  time_batch("Opposed pipeline", shapes.opposed_pipeline(keys, 20))
+  time_batch("Loose pipeline", shapes.loose_pipeline(edit rng, keys, 20))
+  time_batch("Grouped tangle", shapes.grouped_tangle(edit rng, keys, 100))
+  time_batch("Dense tangle", tangle_of(10_000, 20))
+  for count in [10_000, 100_000] { time_batch("Tangle", tangle_of(count)) }
+  for count in [1_000, 5_000] { time_singly("Tangle", tangle_of(count)) }
+  time_batch_removal("Tangle", tangle_of(10_000), 1_000)
+  time_single_removals("Tangle", tangle_of(10_000), 1_000)
 }
 
 fn main() {
-  for count in [100, 1_000, 5_000] {
-    chain = entries(count, number => [Wish.after(key(number + 1))])
-    time_singly("one at a time", chain)
-    time_removals(chain)
-  }
-
-  time_batch("firm chain", entries(batch_size, number => [Wish.after(key(number + 1))]))
-
-  ring = entries(batch_size, number => [Wish.after(key((number + 1) % batch_size)).if_possible()])
-  time_batch("soft ring", ring)
-
-  var rng = random.new(1)
-  tangled = tangle(edit rng, List.filled_by(contested_size, number => key(number)), 3)
-  time_batch("soft tangle", tangled)
-
-  opposed = entries(contested_size, number => {
-    [Wish.after(key(number - 1)), Wish.before(key(0)).if_possible()]
-  })
-
-  time_batch("soft wishes against a firm chain", opposed)
-
-  var line = entries(batch_size, _ => [])
-  for number in 1..batch_size { line[number].place = :instead_of(key(number - 1)) }
-  time_batch("line of replacements", line)
-
-  var nested = entries(batch_size, _ => [Wish.after(key(0))])
-  nested[0].wishes.clear()
-  for number in 1..batch_size { nested[number].place = :right_after(key(number - 1)) }
-  time_batch("chain of attachments", nested)
-  time_singly("attached one at a time", nested[..1_000])
-
-  var grouped = copy tangled
-  for number in 100..contested_size { grouped[number].place = :right_before(key(rng.below(100))) }
-  time_batch("soft tangle of groups", grouped)
-
+  time_chains()
   time_pipelines()
   time_many_drops()
 }
