@@ -24,12 +24,9 @@
 **Wishes**
 - A wish aimed at the entry's own key can't hold, so a firm one is refused and a soft one is dropped.
 - Between a replacement's own soft wish and one that it inherits, the lower of the two keys wins.
-- A wish between an entry and its own replacement isn't listed as dropped or dormant.
 
 **Keys, and entries that wait or are replaced**
 - Any text is a key, and keys are compared byte for byte.
-- The key of a replaced or waiting entry is taken until that entry is removed.
-- While a replacement waits, its wishes and those aimed at it have no effect.
 - An attached entry is listed as waiting even if it has been replaced, or if its anchor is registered
   but waits too.
 - A removal doesn't say which entries went back to waiting. Only the waiting lists show those.

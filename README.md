@@ -1,46 +1,71 @@
 # registry
-A keyed registry for menus, filters and processing steps that are contributed by modules that know each other only by name. An entry can ask to come before, after, right beside or in place of others, even ones that haven't been registered yet. The order depends only on the entries, and not on when they arrived.
+This Stet package keeps named values in order when no one module knows them all. It suits menus, filters and processing steps that come from plug-ins which know each other only by name. Each entry can ask to come before, after, right beside or in place of others, even ones that haven't been registered yet. The order depends only on the entries, and not on when they arrived.
 
-Add it to a program with `stet add PATH/TO/THIS/FOLDER local/registry`.
+## Putting a menu in order
+Add the package to your program with `stet add PATH/TO/THIS/FOLDER local/registry`. Then insert an entry for each item, and read them back in order.
 
 ```stet
 import local/registry { Entry, Registry, Wish }
 
 fn main() {
   var menu = Registry<Text>.new()
-  menu.insert(Entry { key: "quit", value: "Quit", place: :phase(9) })
+
+  // Plug-ins may name "save" before it arrives.
   menu.insert(Entry { key: "print", value: "Print", wishes: [Wish.after("save")] })
   menu.insert(Entry { key: "sync", value: "Save online", place: :instead_of("save") })
+  menu.insert(Entry { key: "help", value: "Help", wishes: [Wish.before("about")] })
+
+  // A higher phase always comes later, so the wish of "save" can't be granted.
+  menu.insert(Entry { key: "quit", value: "Quit", place: :phase(9) })
   menu.insert(Entry { key: "save", value: "Save", wishes: [Wish.after("quit").if_possible()] })
 
-  // Save online, Print, Quit
   for (_, label) in menu.iter() { Console.print(label) }
-
-  // "save" would like to come after "quit"
-  for wish in menu.dropped_wishes() { Console.print("{wish}") }
-
-  // Without "sync", a wish about it lies dormant: "help" must come after "sync"
-  menu.insert(Entry { key: "help", value: "Help", wishes: [Wish.after("sync")] })
-  menu.remove("sync")
-  for wish in menu.dormant_wishes() { Console.print("{wish}") }
+  for wish in menu.dropped_wishes() { Console.print("dropped: {wish}") }
+  for wish in menu.dormant_wishes() { Console.print("dormant: {wish}") }
 }
 ```
 
-demo/main.stet is a longer program, which also handles a refusal.
+It prints:
 
+```text
+Help
+Save online
+Print
+Quit
+dropped: "save" would like to come after "quit"
+dormant: "help" must come before "about"
+```
+
+An insertion that contradicts the other entries fails with a `Refusal`, and changes nothing. demo/main.stet is a longer program, which handles one.
+
+## What an entry can ask for
+An entry has a key, a value, a place and any number of wishes. Its place is one of three kinds:
+- `:phase(n)` puts it in a numbered **phase**, and lower phases come first. The default is phase 0.
+- `:instead_of(key)` makes it a **replacement** for the entry with that key, which is its **target**.
+- `:right_before(key)` or `:right_after(key)` **attaches** it to the entry with that key, which is its **anchor**.
+
+A replacement or an attached entry **waits** until its target or its anchor is **present**, which means registered and not waiting itself. A waiting entry isn't in the order, and no lookup finds it. Its key is still taken, as a replaced entry's is.
+
+`Wish.before(key)` asks for any earlier place than that key's, and `Wish.after(key)` for any later one. The entry that makes a wish is its **owner**. A wish is **firm**, so an insertion that would break it is refused, unless `.if_possible()` makes it **soft**. A soft wish that can't be granted is **dropped**.
+
+A wish only takes effect while its owner and the key that it names are both present:
+- If the owner is present and the other key isn't, the wish is **dormant**, and `dormant_wishes` lists it. That's how you find a misspelled key.
+- If the owner is waiting, its wishes have no effect either, but they aren't called dormant, and `dormant_wishes` doesn't list them. The entry itself is listed, by `waiting_replacements` or `waiting_attachments`.
+
+## The calls
 | Call | What it does |
 |-|-|
 | `insert(entry)` | Adds an entry, or fails with a `Refusal` and changes nothing. |
 | `insert_all(entries)` | Adds all of the entries, or none. |
 | `remove(key)` | Takes out the entry that was registered under that key and returns its value, or none if there's no such entry. It's never refused. |
 | `remove_all(keys)` | Does the same for each key in turn, for about the cost of one removal. It returns an answer for each key, in the order given, which is none if the key isn't registered or came earlier in the list. |
-| `get(key)` | Returns the value, which you can edit in place. A replaced key finds its replacement's. |
+| `get(key)` | Looks up a key and returns its value, which you can edit in place, or none if it isn't present. A replaced key finds its replacement's value. |
 | `resolve(key)` | Returns the key of the entry that `get` finds. |
 | `position(key)` | Returns where that entry is in the order. |
 | `order()`, `iter()` | Give the keys in order, or each key with its value. |
-| `dropped_wishes()` | Lists the soft wishes that couldn't be kept. |
-| `dormant_wishes()` | Lists the wishes, firm or soft, whose owners a lookup finds and whose targets it doesn't. So a waiting target counts as absent, a replaced owner's wishes are listed, and a waiting entry's own aren't. Like dropped wishes, they're shown as written, by their owners' keys and then as each lists them. |
-| `waiting_replacements()` | Lists the replacements whose targets aren't present yet. |
+| `dropped_wishes()` | Lists the soft wishes that couldn't be granted, as they were written. They're sorted by their owners' keys, and then as each owner lists them. |
+| `dormant_wishes()` | Lists the dormant wishes, firm or soft, in the same way. It includes those of a replaced owner, since its replacement inherits them. |
+| `waiting_replacements()` | Lists the keys of the replacements whose targets aren't present yet, in sorted order. |
 | `waiting_attachments()` | Lists the attached entries whose anchors aren't present yet, each with the side and the anchor that it named, sorted by key. |
 
 ## Keeping an item beside its neighbor
@@ -63,12 +88,16 @@ fn main() {
   menu.insert(Entry { key: "export", value: "Export", place: :right_before("print") })
   menu.insert(Entry { key: "recent", value: "Open recent", place: :right_after("opne") })
 
-  // Open, Save, Save as, Export, Print, Quit
-  for (_, label) in menu.iter() { Console.print(label) }
-
-  // "recent" is attached right after "opne"
-  for waiting in menu.waiting_attachments() { Console.print("{waiting}") }
+  Console.print(menu.order().join(", "))
+  for waiting in menu.waiting_attachments() { Console.print("waiting: {waiting}") }
 }
+```
+
+It prints:
+
+```text
+open, save, save_as, export, print, quit
+waiting: "recent" is attached right after "opne"
 ```
 
 ## Unloading a plug-in
@@ -90,17 +119,21 @@ fn main() {
   menu.insert_all(cloud)
   menu.insert(Entry { key: "mail", value: "Share by mail", place: :right_after("share") })
 
-  // Unloaded: open, save
   menu.remove_all(cloud.map(entry => entry.key))
-  Console.print(menu.order().join(", "))
+  Console.print("unloaded: {menu.order().join(", ")}")
+  for waiting in menu.waiting_attachments() { Console.print("waiting: {waiting}") }
 
-  // "mail" is attached right after "share"
-  for waiting in menu.waiting_attachments() { Console.print("{waiting}") }
-
-  // Reloaded: open, sync, share, mail
   menu.insert_all(cloud)
-  Console.print(menu.order().join(", "))
+  Console.print("reloaded: {menu.order().join(", ")}")
 }
+```
+
+It prints:
+
+```text
+unloaded: open, save
+waiting: "mail" is attached right after "share"
+reloaded: open, sync, share, mail
 ```
 
 - When a replacement is removed, the entry that it replaced has its place back, with its own value.
@@ -108,17 +141,16 @@ fn main() {
 - The order and the dropped wishes become what they'd be if the entry had never arrived. Usually the entries behind it just move up. But any that it held in place may move too, and a dropped wish may now be granted, even at the cost of one with a lower priority.
 
 ## How the order is settled
-1. **Phases** come first, lowest to highest. The default is 0, and an attached entry has its anchor's.
+1. **Phases** come first, lowest to highest. An attached entry has its anchor's.
 2. **Groups** are never broken up. An entry's group is the groups of those attached before it, then the entry, and then the groups of those attached after it. Whole groups move to grant wishes.
-3. **Firm wishes** all hold. `Wish.before(key)` means anywhere earlier, and `Wish.after(key)` anywhere later. A wish about an absent key lies dormant, and `dormant_wishes` lists it.
-4. **Soft wishes,** made with `.if_possible()`, are tried in the order of their owners' keys, and then as each entry lists them. One is dropped only if it contradicts the phases, the groups, the firm wishes and the soft ones kept so far.
+3. **Firm wishes** between present entries all hold.
+4. **Soft wishes** are tried in the order of their owners' keys, and then as each entry lists them. One is dropped only if it contradicts the phases, the groups, the firm wishes and the soft ones kept so far.
 5. **Keys** decide the rest, among *siblings*: the unattached entries of a phase, or those on one side of one anchor. Of the siblings whose groups are free to go next, the one whose own key has the lowest bytes does.
 
-**An attached entry** waits until its anchor is present. Till then its key is taken, but it isn't in the order, no lookup finds it, and its wishes and those aimed at it lie dormant.
+**A replacement** takes over its target's place: its phase or its anchor and side, its wishes, the wishes aimed at it, whatever is attached to it and its turn among the keys. It may add wishes, and may itself be replaced. A wish between an entry and its own replacement has no effect, even a firm one, since only one of the two is in the order. It isn't listed as dropped or dormant.
 
-**A replacement** takes over its target's place: its phase or its anchor and side, its wishes, the wishes aimed at it, whatever is attached to it and its turn among the keys. It may add wishes, and may itself be replaced. Until its target is present, it isn't in the order and no lookup finds it. A wish between an entry and its own replacement has no effect, even a firm one, since only one of the two is in the order.
-
-**A `Refusal`** prints as a sentence, and can be matched:
+## When an insertion is refused
+A `Refusal` prints as a sentence, and can be matched:
 
 | Case | Why |
 |-|-|
@@ -183,7 +215,9 @@ The table's times are for these shapes of registry:
 | Tangle | 1,000 of 10,000 removed one at a time | 3,806 | 176,207 ms |
 
 ## What's proved
-The claims are in registry.stet and laws.stet, and src/rules.stet and src/conflicts.stet define their terms. In these rules, an entry's wishes include those that it inherits. A dormant wish, or one between an entry and its own replacement, asks for nothing, so it never counts as broken.
+The rules for the order, the wishes, refusals, removals and lookups are proved for every call that returns or is refused, though the searches for loops are checked on every call and not proved. That no call panics, that a loop is shown without detours, the wording of sentences and the speed are only tested.
+
+The claims are in registry.stet and laws.stet, and src/rules.stet and src/conflicts.stet define their terms. In these rules, an entry's wishes include those that it inherits. A dormant wish, one whose owner is waiting, or one between an entry and its own replacement, asks for nothing, so it never counts as broken.
 
 **The order**
 - Every firm wish between present entries holds, and a lower phase comes first, with all that's attached to its entries.

@@ -32,7 +32,7 @@ pub fn Layout.holder(self, key: Str) -> Str? {
 
 pub fn Layout.position(self, key: Str) -> Size? { @slot_positions[try @slots.by_key.get(key)] }
 
-// A wish that isn't dormant, the slots that it puts in order, and the groups that this moves.
+// A wish between present entries, the slots that it puts in order, and the groups that this moves.
 data Constraint { owner: Str, wish: read Wish, edge: Edge, lifted: Edge }
 
 fn Constraint.entry_wish(self) -> EntryWish { EntryWish { owner: @owner, wish: @wish } }

@@ -179,8 +179,8 @@ fn find_replacement_loop(successors: Successors) -> List<Text>? {
   none
 }
 
-// Returns the two slots that a wish puts in order, or none while it's dormant. A wish between an
-// entry and its own replacement has no edge either, since only one of the two is in the order.
+// Returns the two slots that a wish puts in order, or none unless both ends are present. A wish
+// between an entry and its own replacement has none either, since only one of them is in the order.
 pub fn Slots.edge_for(self, owner: Str, wish: Wish) -> Edge? {
   own = try @by_key.get(owner)
   other = try @by_key.get(wish.target)
