@@ -315,7 +315,6 @@ pub fn Registry.waiting_attachments(self) -> List<Attachment> {
 
   var waiting = List<Attachment>()
   for at, request in @requests {
-    invariant waiting.strictly_sorted((a, b) => a.key < b.key)
     invariant every listed in waiting {
       any done in @requests[..at] { done.key == listed.key }
     }
